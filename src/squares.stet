@@ -2,6 +2,10 @@
 import ./coins { Coin, Purse }
 import ./stalls { Rate, Stall, held }
 
+// How many coins a customer leaves as a tip. It's the same for any route, so it never sways a
+// choice.
+pub const tip = 6
+
 // In the order of play.
 pub table Changer | title: Str {
   mira            | "Mira"
@@ -30,6 +34,7 @@ pub spec fn same_slates(a: Square, b: Square) -> Bool {
 
 // Exchanges the purse at each stall in turn, and returns what it ends up as.
 pub fn Square.follow(edit self, purse: Purse, route: [Changer]) -> Purse {
+  claim result.coin == (old self).destination(purse.coin, route)
   claim every coin: Coin {
     @total(coin) + held(result, coin) == (old self).total(coin) + held(purse, coin)
   }
@@ -47,15 +52,36 @@ pub fn Square.follow(edit self, purse: Purse, route: [Changer]) -> Purse {
 // What following the route would pay. It really makes the trades, on a copy, since a route that
 // returns to a stall finds the till as its earlier trade left it.
 pub fn Square.quote(self, purse: Purse, route: [Changer]) -> Purse {
+  claim result.coin == @destination(purse.coin, route)
+
   var trial = self
   trial.follow(purse, route)
 }
 
 // The coin that a route ends in.
 pub fn Square.destination(self, start: Coin, route: [Changer]) -> Coin {
-  var coin = start
-  for changer in route { coin = @stall(changer).rate(coin).paid_in }
-  coin
+  last = route.last() else return start
+  @stall(last).rate(@destination(start, route[..route.size - 1])).paid_in
+}
+
+// Shares a customer's tip among the trades of their route, by dealing it out a coin at a time.
+pub fn Square.leave_tip(edit self, coin: Coin, route: [Changer]) {
+  proved require route.size >= 1
+  claim every each: Coin {
+    @total(each) == (old self).total(each) + if each == coin { tip } else { 0 }
+  }
+
+  claim same_slates(self, old self)
+  claim every changer: Changer {
+    route.has(changer) or @stall(changer) == (old self).stall(changer)
+  }
+
+  for dealt in 0..tip {
+    invariant @total(coin) == (old self).total(coin) + dealt
+    invariant every other: Coin { other == coin or @total(other) == (old self).total(other) }
+
+    @stall(route[dealt % route.size]).till.add(Purse(1, coin))
+  }
 }
 
 // Every route of 1 to `max_trades` trades, with shorter ones first.

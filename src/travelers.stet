@@ -1,0 +1,72 @@
+// Travelers, who bring one coin and take the best route to another.
+import ./coins { Coin, Purse }
+import ./squares { Route, Square, routes_up_to, same_slates, tip }
+import ./stalls { held }
+
+const max_trades = 3
+
+// A traveler carries the tip apart from the purse, in the same coin.
+pub data Traveler { title: Text, purse: Purse, needs: Coin }
+
+pub data Offer { route: Route, pays: Purse }
+
+// The route that pays the most of the coin that the traveler needs. Of those that tie, it's the
+// first of the shortest.
+pub fn Traveler.best_offer(self, square: Square) -> Offer? {
+  claim if result is some(offer) {
+    1 <= offer.route.size <= 3
+      and offer.pays == square.quote(@purse, offer.route)
+      and offer.pays.coin == @needs
+  }
+
+  claim every route: Route {
+    if square.quote(@purse, route) returns pays {
+      if 1 <= route.size <= 3 and pays.coin == @needs {
+        result is some(offer) and offer.pays.count >= pays.count
+      }
+    }
+  }
+
+  routes = routes_up_to(max_trades)
+  var best: Offer? = none
+  for at, route in routes {
+    invariant every tried in routes[..at] {
+      if square.destination(@purse.coin, tried) == @needs {
+        best is some(offer) and offer.pays.count >= square.quote(@purse, tried).count
+      }
+    }
+
+    if square.destination(@purse.coin, route) != @needs { continue }
+    pays = square.quote(@purse, route)
+    if best is some(leader) and leader.pays.count >= pays.count { continue }
+    best = Offer { route, pays }
+  }
+
+  best
+}
+
+// Without this limit, the only stall with a coin in stock could take a whole purse for nothing.
+fn Traveler.accepts(self, offer: Offer) -> Bool { 4 * offer.pays.worth() >= 3 * @purse.worth() }
+
+// Takes the best route and leaves a tip. Returns none if the traveler moves on without trading.
+pub fn Traveler.visit(self, edit square: Square) -> Offer? {
+  claim same_slates(square, old square)
+  claim match @best_offer(old square) {
+    some(offer) if 4 * offer.pays.worth() >= 3 * @purse.worth() => result == offer
+    else => result is none and square == old square
+  }
+
+  // The tills gain just what the traveler brought, and lose just what was offered.
+  claim if result is some(offer) {
+    every coin: Coin {
+      square.total(coin) + held(offer.pays, coin)
+        == (old square).total(coin) + if coin == @purse.coin { @purse.count + tip } else { 0 }
+    }
+  }
+
+  offer = try @best_offer(square)
+  if not @accepts(offer) { return none }
+  _ = square.follow(@purse, offer.route)
+  square.leave_tip(@purse.coin, offer.route)
+  offer
+}
