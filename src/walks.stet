@@ -40,6 +40,11 @@ pub fn Walk.problem(self, square: Square) -> Problem? {
   none
 }
 
+// Returns none if the walk isn't allowed.
+pub fn Walk.legal_profit(self, square: Square) -> Int? {
+  if @problem(square) is none { @profit(square) } else { none }
+}
+
 pub fn Walk.make(self, edit square: Square) {
   spec till_before = (old square).stall(@walker).till
   claim fails == (@problem(old square) is not none)
