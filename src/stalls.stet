@@ -9,6 +9,21 @@ pub data Rate { takes: Tile, pays: Tile, paid_in: Coin }
 // What the tiles promise for `count` coins, whether or not the till can pay it.
 pub fn Rate.owed_for(self, count: Size) -> Int { count * @pays / @takes }
 
+// The worth that the rate pays, as a share of the worth that it takes. A fair rate is 100.
+pub fn Rate.percent(self, handed_in: Coin) -> Int {
+  100 * @pays * @paid_in.worth / (@takes * handed_in.worth)
+}
+
+// Every rate that two tiles can show.
+pub fn all_rates(paid_in: Coin) -> List<Rate> {
+  var rates = List<Rate>()
+  for takes in 1..=9 {
+    for pays in 1..=9 { rates.push(Rate { takes, pays, paid_in }) }
+  }
+
+  rates
+}
+
 // The slate has one rate for each coin that can be handed in, in the order of `Coin.all`.
 pub data Stall { slate: [Rate; 5], till: Till }
 

@@ -13,3 +13,11 @@ test bees_for_ants {
   12, 1, 9, 30 => 30
   12, 1, 9, 0  => 0
 }
+
+test "a rate shows over 100% just when it pays more than it takes" {
+  (handed_in, paid_in) = (each(Coin.all), each(Coin.all))
+  for rate in all_rates(paid_in) {
+    expect (rate.percent(handed_in) > 100)
+      == (rate.pays * paid_in.worth > rate.takes * handed_in.worth)
+  }
+}
