@@ -1,0 +1,68 @@
+// A market day, turn by turn.
+import ./coins { Coin }
+import ./deals { Deal }
+import ./moves { Move, tiles_changed }
+import ./squares { Changer, Square, tip }
+import ./stalls { held }
+import ./travelers { Offer, Traveler }
+
+const visible_travelers = 3
+
+// A move, and the visit that followed it. `taken` is none if the traveler moved on.
+pub data Turn { mover: Changer, before: Square, move: Move, traveler: Traveler, taken: Offer? }
+
+// How many of `coin` the turn's traveler left in the square, less those they carried off.
+spec fn Turn.brought_in(self, coin: Coin) -> Int {
+  offer = @taken else return 0
+  held(@traveler.purse, coin)
+    + (if coin == @traveler.purse.coin { tip } else { 0 })
+    - held(offer.pays, coin)
+}
+
+pub type Game {
+  pub readonly square: Square,
+  pub readonly turns: List<Turn>,
+  travelers: List<Traveler>,
+}
+
+pub fn Game.new(deal: Deal) -> Game {
+  Game { square: deal.square, turns: [], travelers: deal.travelers }
+}
+
+pub fn Game.is_over(self) -> Bool { @turns.size >= @travelers.size }
+
+pub fn Game.mover(self) -> Changer { Changer.all[@turns.size % Changer.all.size] }
+
+pub fn Game.round_count(self) -> Int { @travelers.size.ceil_div(Changer.all.size) }
+
+// Turns count from 0, and rounds from 1.
+pub fn round_of(turn: Size) -> Int { turn / Changer.all.size + 1 }
+
+// The travelers that everyone can see coming. The first one trades at the end of this turn.
+pub fn Game.queue(self) -> [Traveler] { @travelers[@turns.size..].first_items(visible_travelers) }
+
+// Makes the mover's move, and then lets the next traveler trade.
+pub fn Game.play(edit self, move: Move) {
+  require not @is_over()
+  claim if fails { self == old self }
+  claim every changer: Changer {
+    tiles_changed(@square.stall(changer), (old @square).stall(changer))
+      <= if changer == (old self).mover() { 2 } else { 0 }
+  }
+
+  claim if succeeds {
+    @turns.last() is some(turn)
+      and @turns == old @turns + [turn]
+      and turn.mover == (old self).mover()
+      and turn.before == old @square
+      and turn.move == move
+      and every coin: Coin {
+        @square.total(coin) == (old @square).total(coin) + turn.brought_in(coin)
+      }
+  }
+
+  (mover, before, traveler) = (@mover(), @square, @travelers[@turns.size])
+  move.make(edit @square, mover)
+  taken = traveler.visit(edit @square)
+  @turns.push(Turn { mover, before, move, traveler, taken })
+}
