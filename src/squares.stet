@@ -23,6 +23,9 @@ pub data Square { stalls: [Stall; 3] }
 
 pub fn Square.stall(self, changer: Changer) -> edit Stall { @stalls[Int(changer)] }
 
+// A changer's score, in marks.
+pub fn Square.worth(self, changer: Changer) -> Int { @stall(changer).till.worth() }
+
 // How many of `coin` there are in all the tills.
 pub spec fn Square.total(self, coin: Coin) -> Int {
   @stall(:mira).till.count(coin) + @stall(:otto).till.count(coin) + @stall(:pia).till.count(coin)
