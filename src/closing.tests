@@ -9,7 +9,7 @@ fn turn_by(mover: Changer, pays: Tile, move: Move) -> Turn {
   var before = fair_square()
   post(edit before, :otto, :bee, 3, pays)
   traveler = Traveler { title: "Pilgrim", purse: Purse(10, :ant), needs: :cod }
-  Turn { mover, before, move, traveler, taken: none }
+  Turn { mover, before, move, after_move: before, traveler, taken: none }
 }
 
 test "the richest till wins, by worth and not by count, and a tie is shared" {

@@ -9,7 +9,14 @@ import ./travelers { Offer, Traveler }
 const visible_travelers = 3
 
 // A move, and the visit that followed it. `taken` is none if the traveler moved on.
-pub data Turn { mover: Changer, before: Square, move: Move, traveler: Traveler, taken: Offer? }
+pub data Turn {
+  mover: Changer,
+  before: Square,
+  move: Move,
+  after_move: Square,
+  traveler: Traveler,
+  taken: Offer?,
+}
 
 // How many of `coin` the turn's traveler left in the square, less those they carried off.
 spec fn Turn.brought_in(self, coin: Coin) -> Int {
@@ -63,6 +70,7 @@ pub fn Game.play(edit self, move: Move) {
 
   (mover, before, traveler) = (@mover(), @square, @travelers[@turns.size])
   move.make(edit @square, mover)
+  after_move = @square
   taken = traveler.visit(edit @square)
-  @turns.push(Turn { mover, before, move, traveler, taken })
+  @turns.push(Turn { mover, before, move, after_move, traveler, taken })
 }

@@ -61,6 +61,17 @@ pub fn Square.quote(self, purse: Purse, route: [Changer]) -> Purse {
   trial.follow(purse, route)
 }
 
+pub data Trade { changer: Changer, rate: Rate, handed_in: Purse, paid: Purse }
+
+// A quote, trade by trade.
+pub fn Square.trades(self, purse: Purse, route: [Changer]) -> List<Trade> {
+  List.filled_by(route.size, at => {
+    handed_in = @quote(purse, route[..at])
+    rate = @stall(route[at]).rate(handed_in.coin)
+    Trade { changer: route[at], rate, handed_in, paid: @quote(purse, route[..at + 1]) }
+  })
+}
+
 // The coin that a route ends in.
 pub fn Square.destination(self, start: Coin, route: [Changer]) -> Coin {
   last = route.last() else return start

@@ -1,0 +1,90 @@
+// Draws the three slates and the queue of travelers.
+import extra/term_ui as ui
+import extra/tui { Style }
+import ./app { App }
+import ./coins { Coin }
+import ./games { round_of }
+import ./phrases { Phrase, alarming, bold, coin_name, faint, gain, journey, line, plain }
+import ./squares { Changer }
+import ./stalls { Stall }
+
+pub fn heading(app: App) {
+  game = app.game
+  time = if game.is_over() {
+    "Closing time"
+  } else {
+    "Round {round_of(game.turns.size)} of {game.round_count()}"
+  }
+
+  worths = Coin.all.flat_map(coin => plain("  ") + coin_name(coin) + plain(" {coin.worth}"))
+  ui.row(padding: (1, 0), () => {
+    line(bold(time) + faint(", day {app.seed}"))
+    ui.spacer()
+    line(faint("Worth in marks:") + worths)
+  })
+}
+
+pub fn slates(app: App) {
+  ui.row(() => {
+    for changer in Changer.all { slate(app, changer) }
+  })
+}
+
+fn slate(app: App, changer: Changer) {
+  stall = app.game.square.stall(changer)
+  is_moving = changer == app.game.mover() and not app.game.is_over()
+  border = if is_moving { Style { color: :cyan, bold: true } } else { Style {} }
+  role = match app.player(changer) {
+    :person => "you"
+    :computer(temper) => temper.name
+  }
+
+  ui.panel(
+    "{changer.title} ({role}) {stall.till.worth()} marks",
+    width: :fill,
+    border_style: border,
+    () => {
+      line(faint(" takes   pays has rate"), :center)
+      for coin in Coin.all {
+        line(phrases.posted(coin, stall.rate(coin)) + stock_and_percent(stall, coin), :center)
+      }
+    },
+  )
+}
+
+// An empty till and a generous rate both stand out, since those are what a hunter looks for.
+fn stock_and_percent(stall: Stall, handed_in: Coin) -> Phrase {
+  rate = stall.rate(handed_in)
+  (stock, percent) = (stall.till.count(rate.paid_in), rate.percent(handed_in))
+  (stock_text, percent_text) = ("{stock}".pad_start(4), "{percent}%".pad_start(5))
+  stock_phrase = if stock == 0 { alarming(stock_text) } else { plain(stock_text) }
+  stock_phrase + if percent > 100 { alarming(percent_text) } else { faint(percent_text) }
+}
+
+// Shows what each traveler would do if every changer passed until their visit.
+pub fn queue(app: App) {
+  viewer = app.viewer()
+  var future = app.game.square
+  ui.panel(
+    "Travelers: the best route now, and the marks it makes {viewer.title}",
+    height: :fixed(5),
+    padding: (1, 0),
+    () => {
+      for place, traveler in app.game.queue() {
+        before = future
+        plan = match traveler.visit(edit future) {
+          some(offer) => journey(before, traveler.purse, offer.route)
+          none => phrases.amount(traveler.purse) + faint(", but no route pays enough")
+        }
+
+        name = traveler.title.pad_end(8)
+        who = if place == 0 { bold("▸ {name}") } else { plain("  {name}") }
+        ui.row(() => {
+          line(who + plain(" needs ") + coin_name(traveler.needs) + plain("  ") + plan)
+          ui.spacer()
+          line(gain(future.worth(viewer) - before.worth(viewer)))
+        })
+      }
+    },
+  )
+}
