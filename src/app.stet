@@ -1,14 +1,24 @@
 // The state of the interface. This module knows nothing about the screen.
+import ./chalk_drafts { ChalkDraft }
 import ./deals { deal }
 import ./games { Game }
 import ./moves { Move }
 import ./rivals { Temper, choose_move }
-import ./squares { Changer }
+import ./squares { Changer, Square }
 
 pub type Player = person | computer(Temper)
 
+// How far a person has got with their move.
+pub type Mode = choosing | chalking(ChalkDraft)
+
 // `notice` says why the last key was refused, or is empty.
-pub data App { seed: u64, game: Game, players: [Player; 3], notice: Text = "" }
+pub data App {
+  seed: u64,
+  game: Game,
+  players: [Player; 3],
+  mode: Mode = :choosing,
+  notice: Text = "",
+}
 
 // The bold rival moves just before the person, who so gets the first chance at the loops it opens.
 pub fn App.new(seed: u64) -> App {
@@ -24,8 +34,30 @@ pub fn App.viewer(self) -> Changer {
     else panic("every game has a person in it")
 }
 
+// The square with any tiles that are being tried out.
+pub fn App.shown_square(self) -> Square {
+  var square = @game.square
+  if @mode is :chalking(draft) { moves.chalk(edit square.stall(@game.mover()), draft.changes) }
+  square
+}
+
+pub fn App.enter(edit self, take mode: Mode) { (@mode, @notice) = (mode, "") }
+
 pub fn App.play(edit self, move: Move) {
-  @game.play(move) catch problem { @notice = problem.message }
+  @game.play(move) catch problem {
+    @notice = problem.message
+    return
+  }
+
+  @enter(:choosing)
+}
+
+pub fn App.post(edit self, draft: ChalkDraft) {
+  if draft.changes.is_empty() {
+    @notice = "Change a tile first."
+  } else {
+    @play(:chalk(draft.changes))
+  }
 }
 
 pub fn App.play_rival(edit self, temper: Temper) {

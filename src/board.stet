@@ -4,6 +4,7 @@ import extra/tui { Style }
 import ./app { App }
 import ./coins { Coin }
 import ./games { round_of }
+import ./moves { Side, Slot }
 import ./phrases { Phrase, alarming, bold, coin_name, faint, gain, journey, line, plain }
 import ./squares { Changer }
 import ./stalls { Stall }
@@ -31,7 +32,7 @@ pub fn slates(app: App) {
 }
 
 fn slate(app: App, changer: Changer) {
-  stall = app.game.square.stall(changer)
+  stall = app.shown_square().stall(changer)
   is_moving = changer == app.game.mover() and not app.game.is_over()
   border = if is_moving { Style { color: :cyan, bold: true } } else { Style {} }
   role = match app.player(changer) {
@@ -46,10 +47,27 @@ fn slate(app: App, changer: Changer) {
     () => {
       line(faint(" takes   pays has rate"), :center)
       for coin in Coin.all {
-        line(phrases.posted(coin, stall.rate(coin)) + stock_and_percent(stall, coin), :center)
+        rate = phrases.posted(
+          coin,
+          stall.rate(coin),
+          tile_style(app, changer, coin, :takes),
+          tile_style(app, changer, coin, :pays),
+        )
+        line(rate + stock_and_percent(stall, coin), :center)
       }
     },
   )
+}
+
+fn tile_style(app: App, changer: Changer, handed_in: Coin, side: Side) -> Style {
+  slot = Slot { handed_in, side }
+  match app.mode {
+    :chalking(draft) if changer == app.game.mover() => Style {
+      reverse: slot == draft.cursor,
+      underline: draft.is_changed(slot),
+    }
+    else => Style {}
+  }
 }
 
 // An empty till and a generous rate both stand out, since those are what a hunter looks for.
@@ -64,7 +82,7 @@ fn stock_and_percent(stall: Stall, handed_in: Coin) -> Phrase {
 // Shows what each traveler would do if every changer passed until their visit.
 pub fn queue(app: App) {
   viewer = app.viewer()
-  var future = app.game.square
+  var future = app.shown_square()
   ui.panel(
     "Travelers: the best route now, and the marks it makes {viewer.title}",
     height: :fixed(5),

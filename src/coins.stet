@@ -1,12 +1,12 @@
 // The five coins, and the purses and tills that hold them.
 
 // A coin's worth is in marks. Marks are only for keeping score, and nobody holds any.
-pub table Coin | title: Str | worth: Int {
-  ant          | "Ant"      | 3
-  bee          | "Bee"      | 4
-  cod          | "Cod"      | 5
-  doe          | "Doe"      | 6
-  elk          | "Elk"      | 7
+pub table Coin | title: Str | letter: Char | worth: Int {
+  ant          | "Ant"      | 'a'          | 3
+  bee          | "Bee"      | 'b'          | 4
+  cod          | "Cod"      | 'c'          | 5
+  doe          | "Doe"      | 'd'          | 6
+  elk          | "Elk"      | 'e'          | 7
 }
 
 // A purse holds one kind of coin, and is always exchanged whole.

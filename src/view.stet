@@ -2,6 +2,8 @@
 import extra/term_ui as ui
 import ./app { App }
 import ./board
+import ./chalk_drafts { ChalkDraft }
+import ./chalk_view
 import ./news
 import ./phrases { bold, faint, line }
 import ./rivals { Temper }
@@ -30,18 +32,28 @@ fn market(edit app: App) {
   board.heading(app)
   board.slates(app)
   board.queue(app)
-  ui.panel("In the square", height: :fill, padding: (1, 0), () => {
-    news.show(app.game.turns)
-    if app.game.is_over() { return line(bold("The closing bell rings.")) }
-    match app.player(app.game.mover()) {
-      :person => choose(edit app)
-      :computer(temper) => wait_for_rival(edit app, temper)
-    }
-  })
+  match copy app.mode {
+    :choosing => lower_panel("In the square", () => between_moves(edit app))
+    :chalking(draft) => lower_panel("Chalk your slate", () => chalk_view.show(edit app, draft))
+  }
+}
+
+fn lower_panel(title: Str, contents: fn()) {
+  ui.panel(title, height: :fill, padding: (1, 0), contents)
+}
+
+fn between_moves(edit app: App) {
+  news.show(app.game.turns)
+  if app.game.is_over() { return line(bold("The closing bell rings.")) }
+  match app.player(app.game.mover()) {
+    :person => choose(edit app)
+    :computer(temper) => wait_for_rival(edit app, temper)
+  }
 }
 
 fn choose(edit app: App) {
   line(bold("Your turn, {app.game.mover().title}."))
+  if ui.is_pressed(:char('c'), help: "change tiles") { app.enter(:chalking(ChalkDraft {})) }
   if ui.is_pressed(:char('p'), help: "pass") { app.play(:pass) }
 }
 

@@ -1,5 +1,12 @@
 // A Session runs the view with no terminal.
 
+const up = "\x1b[A"
+const down = "\x1b[B"
+const right = "\x1b[C"
+const left = "\x1b[D"
+const escape = "\x1b"
+const backspace = "\x7f"
+
 data Tester { app: App, session: ui.Session }
 
 fn Tester.new() -> Tester { Tester { app: App(7), session: ui.Session.new((80, 24)) } }
@@ -39,4 +46,30 @@ test "the game waits while the terminal is too small" {
   tester.session.advance(1m)
   _ = tester.press("q")
   expect tester.app.game.turns.size == 1 and tester.session.has_quit()
+}
+
+test "a rate that's being tried out changes the travelers' routes, and Escape drops it" {
+  var tester = Tester()
+  opening = tester.press("")
+  expect opening.contains("Drover   needs Doe  8 Ant Pia→ 4 Doe")
+  expect tester.press("c85").contains("Drover   needs Doe  8 Ant Mira→ 5 Elk Mira→ 5 Doe")
+  expect tester.press(escape) == opening
+}
+
+test "the two tiles may be in different rates" {
+  var tester = Tester()
+  screen = tester.press("c{down}{right}8{up}{up}{left}6\r")
+  expect screen.contains("Mira chalks [7]Bee→[8]Ant (85%) and [6]Elk→[5]Doe (71%)")
+}
+
+test "a third tile is refused until one is put back" {
+  var tester = Tester()
+  screen = tester.press("c12b3")
+  expect screen.contains("Put one back") and screen.contains("[7]Bee→[9]Ant")
+  expect tester.press("a{backspace}b34\r").contains("Mira chalks [3]Bee→[4]Ant (100%) ")
+}
+
+test "typing the tiles that are already there isn't a move" {
+  var tester = Tester()
+  expect tester.press("c83\r").contains("0 of 2 tiles changed. Change a tile first.")
 }

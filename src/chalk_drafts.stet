@@ -1,0 +1,37 @@
+// The tiles that a person is trying out, before they end their turn.
+import ./coins { Coin }
+import ./moves { Change, Changes, Side, Slot, max_changes }
+import ./stalls { Stall, Tile }
+
+pub data ChalkDraft { cursor: Slot = Slot { handed_in: :ant, side: :takes }, changes: Changes = [] }
+
+// The cursor wraps from the last row to the first, and back.
+pub fn ChalkDraft.move_by(edit self, rows: Int) {
+  @cursor.handed_in = Coin.all[(Int(@cursor.handed_in) + rows).floor_mod(Coin.all.size)]
+}
+
+pub fn ChalkDraft.is_changed(self, slot: Slot) -> Bool {
+  @changes.any(change => change.slot == slot)
+}
+
+// Puts back both tiles of the rate under the cursor.
+pub fn ChalkDraft.restore_rate(edit self) {
+  @changes = @changes.filter(change => change.slot.handed_in != @cursor.handed_in)
+}
+
+// Sets the tile under the cursor, and moves to the rate's other tile, so that two digits type a
+// whole rate. Returns false if that would be one change too many.
+pub fn ChalkDraft.place(edit self, tile: Tile, stall: Stall) -> Bool {
+  var changes = @changes.filter(change => change.slot != @cursor)
+  if tile != @cursor.tile_at(stall) { changes.push(Change { slot: @cursor, tile }) }
+  if changes.size > max_changes { return false }
+
+  @changes = changes
+  @cursor.side = opposite(@cursor.side)
+  true
+}
+
+table opposite(side: Side) -> Side {
+  :takes => :pays
+  :pays  => :takes
+}
