@@ -5,11 +5,12 @@ import ./games { Game }
 import ./moves { Move }
 import ./rivals { Temper, choose_move }
 import ./squares { Changer, Square }
+import ./walk_drafts { WalkDraft }
 
 pub type Player = person | computer(Temper)
 
 // How far a person has got with their move.
-pub type Mode = choosing | chalking(ChalkDraft)
+pub type Mode = choosing | chalking(ChalkDraft) | packing | walking(WalkDraft)
 
 // `notice` says why the last key was refused, or is empty.
 pub data App {

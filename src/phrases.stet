@@ -2,7 +2,7 @@
 import extra/term_ui as ui
 import extra/tui { Color, Run, Style }
 import ./coins { Coin, Purse }
-import ./squares { Changer, Square }
+import ./squares { Changer, Square, Trade }
 import ./stalls { Rate, Tile }
 
 pub type Phrase = List<Run>
@@ -62,4 +62,12 @@ pub fn journey(square: Square, purse: Purse, route: [Changer]) -> Phrase {
   }
 
   phrase
+}
+
+// One row of a table of trades.
+pub fn receipt(trade: Trade) -> Phrase {
+  owed = trade.rate.owed_for(trade.handed_in.count)
+  stall = plain("  {trade.changer.title.pad_end(6)}") + posted(trade.handed_in.coin, trade.rate)
+  row = stall + amount(trade.handed_in, 10) + faint(" →") + amount(trade.paid, 8)
+  if trade.paid.count < owed { row + alarming("  not {owed}: the till runs dry") } else { row }
 }

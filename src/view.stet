@@ -7,6 +7,7 @@ import ./chalk_view
 import ./news
 import ./phrases { bold, faint, line }
 import ./rivals { Temper }
+import ./walk_view
 
 const min_columns = 80
 const min_rows = 24
@@ -35,6 +36,8 @@ fn market(edit app: App) {
   match copy app.mode {
     :choosing => lower_panel("In the square", () => between_moves(edit app))
     :chalking(draft) => lower_panel("Chalk your slate", () => chalk_view.show(edit app, draft))
+    :packing => lower_panel("Walk a purse", () => walk_view.pack_purse(edit app))
+    :walking(draft) => lower_panel("Walk a purse", () => walk_view.plan(edit app, draft))
   }
 }
 
@@ -54,6 +57,7 @@ fn between_moves(edit app: App) {
 fn choose(edit app: App) {
   line(bold("Your turn, {app.game.mover().title}."))
   if ui.is_pressed(:char('c'), help: "change tiles") { app.enter(:chalking(ChalkDraft {})) }
+  if ui.is_pressed(:char('w'), help: "walk a purse") { app.enter(:packing) }
   if ui.is_pressed(:char('p'), help: "pass") { app.play(:pass) }
 }
 

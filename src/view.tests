@@ -1,4 +1,7 @@
 // A Session runs the view with no terminal.
+import ./deals { Deal, deal }
+import ./games { Game }
+import ./samples { fair_square, post, stock }
 
 const up = "\x1b[A"
 const down = "\x1b[B"
@@ -72,4 +75,57 @@ test "a third tile is refused until one is put back" {
 test "typing the tiles that are already there isn't a move" {
   var tester = Tester()
   expect tester.press("c83\r").contains("0 of 2 tiles changed. Change a tile first.")
+}
+
+// Otto pays 4 Cod for 5 Ant, and Pia buys Cod back at the fair 5 Ant for 3. Mira has no Elk.
+fn with_open_loop() -> Tester {
+  var tester = Tester(), square = fair_square()
+  post(edit square, :otto, :ant, 5, 4)
+  stock(edit square, :mira, 0, :elk)
+  tester.app.game = Game(Deal { ..deal(7), square })
+  tester
+}
+
+test "a loop is typed as its coins, and gets the best purse" {
+  var tester = with_open_loop()
+  screen = tester.press("waca")
+  expect screen.contains("Otto  [5]Ant→[4]Cod    23 Ant →  18 Cod")
+  expect screen.contains("A profitable loop: +21")
+  expect tester.press("\r").contains("Mira loops 23 Ant Otto→ 18 Cod Pia→ 30 Ant +21")
+}
+
+test "the same loop isn't called profitable with a purse that's too large or too small" {
+  var tester = with_open_loop()
+  too_large = tester.press("waca{up}{up}")
+  expect too_large.contains("24 Cod →  30 Ant  not 40: the till runs dry")
+  expect too_large.contains("A loop, but it doesn't pay: 0")
+
+  too_small = tester.press("{down.repeat(6)}{right.repeat(3)}{left}")
+  expect too_small.contains("Set out with 2 Ant") and too_small.contains("it doesn't pay: -3")
+  expect tester.press("f").contains("A profitable loop: +21")
+}
+
+test "a walk may end in another coin, and keeps a purse that was sized by hand" {
+  var tester = with_open_loop()
+  expect tester.press("wa{down.repeat(4)}c").contains("Not a loop, so you'd tip 6 Ant: -8")
+  expect tester.press("\r").contains("Mira walks 10 Ant Otto→ 8 Cod -8")
+}
+
+test "a walk that isn't allowed says why, and can't be started" {
+  var tester = with_open_loop()
+  (keys, message) = each(
+    ("we\r", "Which coin goes in the purse?"),
+    ("wab\r", "You can't get Bee next."),
+    ("wac{up}{up}\r", "Your till can't cover"),
+    ("wac{down.repeat(6)}\r", "would come back empty"),
+    ("wacacac", "That's as far as a walk can go."),
+  )
+  expect tester.press(keys).contains(message) and tester.app.game.turns.is_empty()
+}
+
+test "Backspace takes back a trade, and then the purse" {
+  var tester = with_open_loop()
+  one_trade = tester.press("wac")
+  expect tester.press("a{backspace}") == one_trade
+  expect tester.press("{backspace}{backspace}").contains("Which coin")
 }

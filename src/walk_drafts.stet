@@ -1,0 +1,51 @@
+// The walk that a person is planning, before they set out.
+import ./coins { Coin, Purse }
+import ./loops { best_purse }
+import ./squares { Changer, Square }
+import ./walks { Walk }
+
+// The purse follows the best size for the route, until the person chooses a size.
+pub type WalkDraft { pub readonly walk: Walk, is_sized_by_hand: Bool = false }
+
+pub fn WalkDraft.new(square: Square, walker: Changer, coin: Coin) -> WalkDraft {
+  purse = Purse(square.stall(walker).till.count(coin), coin)
+  WalkDraft { walk: Walk { walker, purse, route: [] } }
+}
+
+// The trades that could come next, as a rival and the coin that their stall would pay.
+pub fn WalkDraft.next_trades(self, square: Square) -> List<(Changer, Coin)> {
+  if @walk.route.size >= walks.max_trades { return [] }
+  in_hand = square.destination(@walk.purse.coin, @walk.route)
+  rivals = Changer.all.filter(changer => changer != @walk.walker)
+  rivals.map(rival => (rival, square.stall(rival).rate(in_hand).paid_in))
+}
+
+// Returns false if that isn't one of the next trades.
+pub fn WalkDraft.trade_for(edit self, coin: Coin, square: Square) -> Bool {
+  options = @next_trades(square)
+  (rival, _) = options.first_where(((_, paid_in)) => paid_in == coin) else return false
+  @walk.route.push(rival)
+  if not @is_sized_by_hand { @fit_purse(square) }
+  true
+}
+
+// Returns false if there's no trade to undo.
+pub fn WalkDraft.undo_trade(edit self, square: Square) -> Bool {
+  if @walk.route.pop() is none { return false }
+  if not @is_sized_by_hand { @fit_purse(square) }
+  true
+}
+
+pub fn WalkDraft.fit_purse(edit self, square: Square) {
+  @is_sized_by_hand = false
+  if best_purse(square, @walk.walker, @walk.purse.coin, @walk.route) is some(find) {
+    @walk = find.walk
+  }
+}
+
+// The purse stops at empty, and at all that the till holds.
+pub fn WalkDraft.resize_by(edit self, step: Int, square: Square) {
+  stock = square.stall(@walk.walker).till.count(@walk.purse.coin)
+  @walk.purse.count = (@walk.purse.count + step).clamp(0, stock)
+  @is_sized_by_hand = true
+}

@@ -1,0 +1,76 @@
+// The panel and the keys for planning a walk.
+import extra/term_ui as ui
+import ./app { App }
+import ./coins { Coin, Purse }
+import ./phrases { Phrase, alarming, amount, bold, coin_name, faint, gain, line, plain }
+import ./squares { Square }
+import ./walk_drafts { WalkDraft }
+import ./walks { Walk }
+
+pub fn pack_purse(edit app: App) {
+  (square, walker) = (app.game.square, app.game.mover())
+  line(bold("Which coin goes in the purse?"))
+  for coin in Coin.all {
+    stock = Purse(square.stall(walker).till.count(coin), coin)
+    line(bold("  {coin.letter}") + amount(stock, 9) + faint(" in your till"))
+    if stock.count > 0 and ui.is_pressed(:char(coin.letter)) {
+      app.enter(:walking(WalkDraft(square, walker, coin)))
+    }
+  }
+
+  if ui.is_pressed(:escape, help: "cancel") { app.enter(:choosing) }
+}
+
+pub fn plan(edit app: App, shown: WalkDraft) {
+  (square, walk) = (app.game.square, shown.walk)
+  line(plain("Set out with ") + amount(walk.purse) + faint("   The arrows change the purse."))
+  for trade in square.trades(walk.purse, walk.route) { line(phrases.receipt(trade)) }
+  ui.spacer()
+  if not walk.route.is_empty() { line(verdict(walk, square)) }
+  line(next_trades(shown, square) + alarming(app.notice))
+
+  var draft = shown
+  for coin in Coin.all {
+    if ui.is_pressed(:char(coin.letter)) and not draft.trade_for(coin, square) {
+      app.notice = "You can't get {coin.title} next."
+    }
+  }
+
+  if ui.is_pressed(:left) { draft.resize_by(-1, square) }
+  if ui.is_pressed(:right) { draft.resize_by(1, square) }
+  if ui.is_pressed(:down) { draft.resize_by(-5, square) }
+  if ui.is_pressed(:up) { draft.resize_by(5, square) }
+  if walk.problem(square) is none and ui.is_pressed(:enter, help: "set out") {
+    app.play(:walk(walk.purse, walk.route))
+  }
+
+  if ui.is_pressed(:char('f'), help: "best purse") { draft.fit_purse(square) }
+  if ui.is_pressed(:backspace, help: "undo") and not draft.undo_trade(square) {
+    app.enter(:packing)
+  }
+
+  if ui.is_pressed(:escape, help: "cancel") { app.enter(:choosing) }
+  if draft != shown { app.enter(:walking(draft)) }
+}
+
+fn verdict(walk: Walk, square: Square) -> Phrase {
+  if walk.problem(square) is some(problem) { return alarming(problem.message) }
+  profit = walk.profit(square)
+  kind = if not walk.is_loop(square) {
+    plain("Not a loop, so you'd tip ") + amount(Purse(walk.tip(square), walk.purse.coin))
+  } else if profit > 0 {
+    bold("A profitable loop")
+  } else {
+    plain("A loop, but it doesn't pay")
+  }
+
+  kind + plain(": ") + gain(profit) + plain(" in marks")
+}
+
+fn next_trades(draft: WalkDraft, square: Square) -> Phrase {
+  options = draft.next_trades(square)
+  if options.is_empty() { return faint("That's as far as a walk can go.  ") }
+  plain("Trade for:  ") + options.flat_map(
+    ((rival, coin)) => bold("{coin.letter} ") + coin_name(coin) + faint(" at {rival.title}'s   ")
+  )
+}
