@@ -1,5 +1,6 @@
 // The state of the interface. This module knows nothing about the screen.
 import ./chalk_drafts { ChalkDraft }
+import ./closing { Miss, biggest_miss }
 import ./deals { deal }
 import ./games { Game }
 import ./moves { Move }
@@ -9,6 +10,8 @@ import ./walk_drafts { WalkDraft }
 
 pub type Player = person | computer(Temper)
 
+pub type Screen = market | reckoning(Miss?)
+
 // How far a person has got with their move.
 pub type Mode = choosing | chalking(ChalkDraft) | packing | walking(WalkDraft)
 
@@ -17,6 +20,7 @@ pub data App {
   seed: u64,
   game: Game,
   players: [Player; 3],
+  screen: Screen = :market,
   mode: Mode = :choosing,
   notice: Text = "",
 }
@@ -64,3 +68,5 @@ pub fn App.post(edit self, draft: ChalkDraft) {
 pub fn App.play_rival(edit self, temper: Temper) {
   @play(choose_move(@game.square, @game.queue(), @game.mover(), temper))
 }
+
+pub fn App.count_tills(edit self) { @screen = :reckoning(biggest_miss(@game.turns)) }

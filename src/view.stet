@@ -4,6 +4,7 @@ import ./app { App }
 import ./board
 import ./chalk_drafts { ChalkDraft }
 import ./chalk_view
+import ./closing_view
 import ./news
 import ./phrases { bold, faint, line }
 import ./rivals { Temper }
@@ -21,7 +22,10 @@ pub fn show(edit app: App) {
     if columns < min_columns or rows < min_rows {
       ui.text("The square needs a terminal of {min_columns} by {min_rows} or more.")
     } else {
-      market(edit app)
+      match app.screen {
+        :market => market(edit app)
+        :reckoning(miss) => closing_view.show(app.game, miss)
+      }
     }
 
     if ui.is_pressed(:char('q'), help: "quit") { ui.quit() }
@@ -47,11 +51,16 @@ fn lower_panel(title: Str, contents: fn()) {
 
 fn between_moves(edit app: App) {
   news.show(app.game.turns)
-  if app.game.is_over() { return line(bold("The closing bell rings.")) }
+  if app.game.is_over() { return closing_bell(edit app) }
   match app.player(app.game.mover()) {
     :person => choose(edit app)
     :computer(temper) => wait_for_rival(edit app, temper)
   }
+}
+
+fn closing_bell(edit app: App) {
+  line(bold("The closing bell rings."))
+  if ui.is_pressed(:enter, help: "count the tills") { app.count_tills() }
 }
 
 fn choose(edit app: App) {

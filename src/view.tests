@@ -129,3 +129,26 @@ test "Backspace takes back a trade, and then the purse" {
   expect tester.press("a{backspace}") == one_trade
   expect tester.press("{backspace}{backspace}").contains("Which coin")
 }
+
+test "after the last traveler, the tills are valued and the missed loop is shown" {
+  var tester = with_open_loop()
+  tester.app.game = Game(Deal { square: tester.app.game.square, travelers: deal(7).travelers[..1] })
+  expect tester.press("waca{down}{down}\r").contains("The closing bell rings.")
+
+  screen = tester.press("\r")
+  expect screen.contains("Mira       36       30       36       25        0       558   -192")
+
+  // The same circle pays more if it starts from Cod.
+  expect screen.contains("In round 1, Mira could have set out with 18 Cod:")
+  expect screen.contains("Pia   [3]Cod→[5]Ant    18 Cod →  30 Ant")
+  expect screen.contains("That's 6 Cod for nothing, or +30 in marks.")
+  expect screen.contains("The loop that Mira walked instead made +9.")
+}
+
+test "a day may end in a tie, with no loop missed" {
+  var tester = Tester()
+  tester.app.game = Game(Deal { square: fair_square(), travelers: [] })
+  screen = tester.press("\r")
+  expect screen.contains("Mira and Otto and Pia share the win.")
+    and screen.contains("Nobody missed")
+}
