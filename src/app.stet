@@ -10,7 +10,22 @@ import ./walk_drafts { WalkDraft }
 
 pub type Player = person | computer(Temper)
 
-pub type Screen = market | reckoning(Miss?)
+pub table Lineup | key: Char | title: Str {
+  solo           | '1'       | "One player, and two computer rivals"
+  pair           | '2'       | "Two players, and one computer rival"
+  trio           | '3'       | "Three players at one keyboard"
+  hard           | 'h'       | "One player, and two harder rivals"
+}
+
+// The bold rival moves just before the person, who so gets the first chance at the loops it opens.
+table players(lineup: Lineup) -> [Player; 3] {
+  :solo => [:person, :computer(:wary), :computer(:bold)]
+  :pair => [:person, :person, :computer(:wary)]
+  :trio => [:person, :person, :person]
+  :hard => [:person, :computer(:wary), :computer(:wary)]
+}
+
+pub type Screen = title | market | reckoning(Miss?)
 
 // How far a person has got with their move.
 pub type Mode = choosing | chalking(ChalkDraft) | packing | walking(WalkDraft)
@@ -19,18 +34,21 @@ pub type Mode = choosing | chalking(ChalkDraft) | packing | walking(WalkDraft)
 pub data App {
   seed: u64,
   game: Game,
-  players: [Player; 3],
-  screen: Screen = :market,
+  lineup: Lineup = :solo,
+  screen: Screen = :title,
   mode: Mode = :choosing,
   notice: Text = "",
+  is_reading_rules: Bool = false,
+  is_confirming_quit: Bool = false,
 }
 
-// The bold rival moves just before the person, who so gets the first chance at the loops it opens.
-pub fn App.new(seed: u64) -> App {
-  App { seed, game: Game(deal(seed)), players: [:person, :computer(:wary), :computer(:bold)] }
-}
+pub fn App.new(seed: u64) -> App { App { seed, game: Game(deal(seed)) } }
 
-pub fn App.player(self, changer: Changer) -> Player { @players[Int(changer)] }
+pub fn App.open_market(edit self, lineup: Lineup) { (@lineup, @screen) = (lineup, :market) }
+
+pub fn App.next_day(self) -> App { App(@seed +% 1) }
+
+pub fn App.player(self, changer: Changer) -> Player { players(@lineup)[Int(changer)] }
 
 // The person whose turn it is, or is soonest.
 pub fn App.viewer(self) -> Changer {

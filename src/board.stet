@@ -35,13 +35,13 @@ fn slate(app: App, changer: Changer) {
   stall = app.shown_square().stall(changer)
   is_moving = changer == app.game.mover() and not app.game.is_over()
   border = if is_moving { Style { color: :cyan, bold: true } } else { Style {} }
-  role = match app.player(changer) {
-    :person => "you"
-    :computer(temper) => temper.name
+  epithet: Text = match app.player(changer) {
+    :person => ""
+    :computer(temper) => " the {temper.name}"
   }
 
   ui.panel(
-    "{changer.title} ({role}) {stall.till.worth()} marks",
+    "{changer.title}{epithet} · {stall.till.worth()}",
     width: :fill,
     border_style: border,
     () => {

@@ -8,6 +8,7 @@ import ./closing_view
 import ./news
 import ./phrases { bold, faint, line }
 import ./rivals { Temper }
+import ./title_view
 import ./walk_view
 
 const min_columns = 80
@@ -21,16 +22,41 @@ pub fn show(edit app: App) {
   ui.with_size((columns, rows) => {
     if columns < min_columns or rows < min_rows {
       ui.text("The square needs a terminal of {min_columns} by {min_rows} or more.")
+    } else if app.is_reading_rules {
+      title_view.show_rules(edit app)
     } else {
-      match app.screen {
-        :market => market(edit app)
-        :reckoning(miss) => closing_view.show(app.game, miss)
-      }
+      current_screen(edit app)
+      if ui.is_pressed(:char('?'), help: "rules") { app.is_reading_rules = true }
     }
 
-    if ui.is_pressed(:char('q'), help: "quit") { ui.quit() }
+    if ui.is_pressed(:char('q'), help: "quit") {
+      if app.screen is :market { app.is_confirming_quit = true } else { ui.quit() }
+    }
+
     ui.key_help()
+    if app.is_confirming_quit { confirm_quit(edit app) }
   })
+}
+
+fn confirm_quit(edit app: App) {
+  ui.dialog("quit", "Leave the square?", () => {
+    ui.text("This game won't be saved. Press y or n.", align: :center)
+    if ui.is_pressed(:char('y'), help: "leave") { ui.quit() }
+    if ui.is_pressed(:char('n'), help: "stay") or ui.is_pressed(:escape) {
+      app.is_confirming_quit = false
+    }
+  })
+}
+
+fn current_screen(edit app: App) {
+  match app.screen {
+    :title => title_view.show(edit app)
+    :market => market(edit app)
+    :reckoning(miss) => {
+      closing_view.show(app.game, miss)
+      if ui.is_pressed(:char('n'), help: "next market day") { app = app.next_day() }
+    }
+  }
 }
 
 fn market(edit app: App) {
@@ -72,6 +98,6 @@ fn choose(edit app: App) {
 
 fn wait_for_rival(edit app: App, temper: Temper) {
   line(faint("{app.game.mover().title} squints at the slates…"))
-  is_due = ui.after("turn {app.game.turns.size}", rival_delay)
+  is_due = not app.is_confirming_quit and ui.after("turn {app.game.turns.size}", rival_delay)
   if ui.is_pressed(:char(' '), help: "hurry") or is_due { app.play_rival(temper) }
 }

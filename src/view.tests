@@ -1,4 +1,5 @@
 // A Session runs the view with no terminal.
+import random
 import ./deals { Deal, deal }
 import ./games { Game }
 import ./samples { fair_square, post, stock }
@@ -12,7 +13,11 @@ const backspace = "\x7f"
 
 data Tester { app: App, session: ui.Session }
 
-fn Tester.new() -> Tester { Tester { app: App(7), session: ui.Session.new((80, 24)) } }
+fn Tester.new(title_key: Str = "1") -> Tester {
+  var tester = Tester { app: App(7), session: ui.Session.new((80, 24)) }
+  _ = tester.press(title_key)
+  tester
+}
 
 // Types the keys, and returns the text on the screen.
 fn Tester.press(edit self, keys: Str) -> Text {
@@ -23,7 +28,7 @@ fn Tester.press(edit self, keys: Str) -> Text {
 test "the board shows each slate, each till and the travelers' routes" {
   var tester = Tester()
   screen = tester.press("p  ")
-  expect screen.contains("Round 2 of 8, day 7") and screen.contains("Otto (wary) 787 marks")
+  expect screen.contains("Round 2 of 8, day 7") and screen.contains("Otto the wary · 787")
   expect screen.contains("[8]Ant→[7]Bee  30 116%")
   expect screen.contains(
     "▸ Smuggler needs Elk  12 Bee Mira→ 15 Ant Otto→ 13 Bee Otto→ 7 Elk       +11"
@@ -47,7 +52,7 @@ test "the game waits while the terminal is too small" {
   tester.session.resize(each((79, 24), (80, 23)))
   expect tester.press("").contains("needs a terminal of 80 by 24")
   tester.session.advance(1m)
-  _ = tester.press("q")
+  _ = tester.press("qy")
   expect tester.app.game.turns.size == 1 and tester.session.has_quit()
 }
 
@@ -151,4 +156,42 @@ test "a day may end in a tie, with no loop missed" {
   screen = tester.press("\r")
   expect screen.contains("Mira and Otto and Pia share the win.")
     and screen.contains("Nobody missed")
+}
+
+test "people and the computer share the turns as the title screen said" {
+  (key, round) = each(("1", "p  "), ("2", "pp "), ("3", "ppp"), ("h", "p  "))
+  var tester = Tester(key)
+  expect tester.press(round).contains("Your turn, Mira") and tester.app.game.turns.size == 3
+}
+
+test "a day has eight rounds, and then another can be played" {
+  var tester = Tester("3")
+  expect tester.press("p".repeat(23)).contains("Round 8 of 8")
+  expect tester.press("p\r").contains("The tills are counted")
+  expect tester.press("n1").contains("Round 1 of 8, day 8")
+}
+
+test "the rules fit on the screen, and a half-made move survives them" {
+  var tester = Tester()
+  chalking = tester.press("c5")
+  expect tester.press("?").contains("empty your till.")
+  expect tester.press(escape) == chalking
+}
+
+test "the rivals wait while the rules or the question about quitting are up" {
+  var tester = Tester()
+  _ = tester.press(each("p?", "pq"))
+  tester.session.advance(1m)
+  _ = tester.press("")
+  expect tester.press(escape).contains("Otto squints") and not tester.session.has_quit()
+}
+
+test "random keys never leave a line that's cut off" (seed: u16) {
+  var tester = Tester("3"), rng = random.new(seed)
+  tester.app.game = Game(deal(seed))
+  for _ in 0..200 {
+    events = tester.session.active_events().filter(event => event is not :key(:char('y'), _))
+    tester.session.send_event(events[rng.below(events.size)])
+    expect not tester.press("").replace("slates…", "").contains("…")
+  }
 }
