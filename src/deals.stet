@@ -1,5 +1,4 @@
 // Sets up a market day from a seed.
-import arrays
 import random { Rng }
 import ./coins { Coin, Purse, Till }
 import ./squares { Square }
@@ -26,20 +25,19 @@ pub data Deal { square: Square, travelers: List<Traveler> }
 pub fn deal(seed: u64) -> Deal {
   var rng = random.new(seed), shuffled = Coin.all
   rng.shuffle(edit shuffled)
-  square = Square {
-    stalls: arrays.map(rings, ring => deal_stall(edit rng, ring.map(at => shuffled[at]))),
-  }
-
+  dealt = rings.map(ring => deal_stall(edit rng, ring.map(at => shuffled[at])))
+  square = Square { stalls: [dealt[0], dealt[1], dealt[2]] }
   titles = rng.sample(traveler_titles, rounds * square.stalls.size)
   Deal { square, travelers: titles.map(title => deal_traveler(edit rng, title)) }
 }
 
 fn deal_stall(edit rng: Rng, ring: [Coin]) -> Stall {
-  slate = arrays.map(Coin.all, coin => {
+  var slate = [Rate { takes: 1, pays: 1, paid_in: :ant }; 5]
+  for coin in Coin.all {
     at = ring.find(coin) else panic("a ring has every coin")
     rates = opening_rates(coin, ring[(at + 1) % ring.size])
-    rng.choice(rates) else panic("the two coins' worths make a fair rate")
-  })
+    slate[Int(coin)] = rng.choice(rates) else panic("the two coins' worths make a fair rate")
+  }
 
   Stall { slate, till: opening_till }
 }

@@ -1,5 +1,4 @@
 // Squares for the tests to share.
-import arrays
 import random
 import ./coins { Coin, Purse, Till }
 import ./squares { Changer, Square }
@@ -21,10 +20,10 @@ pub fn fair_square() -> Square {
 }
 
 fn fair_stall(pays_in: [Coin; 5]) -> Stall {
-  slate = arrays.map(Coin.all, coin => {
-    paid_in = pays_in[Int(coin)]
-    Rate { takes: paid_in.worth, pays: coin.worth, paid_in }
-  })
+  var slate = [Rate { takes: 1, pays: 1, paid_in: :ant }; 5]
+  for at, paid_in in pays_in {
+    slate[at] = Rate { takes: paid_in.worth, pays: Coin.all[at].worth, paid_in }
+  }
 
   Stall { slate, till: Till.new(30) }
 }
