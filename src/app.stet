@@ -2,6 +2,7 @@
 import ./chalk_drafts { ChalkDraft }
 import ./closing { Miss, biggest_miss }
 import ./deals { deal }
+import ./forecasts { Forecast, forecast }
 import ./games { Game }
 import ./moves { Move }
 import ./rivals { Temper, choose_move }
@@ -63,6 +64,8 @@ pub fn App.shown_square(self) -> Square {
   if @mode is :chalking(draft) { moves.chalk(edit square.stall(@game.mover()), draft.changes) }
   square
 }
+
+pub fn App.coming_visits(self) -> List<Forecast> { forecast(@shown_square(), @game.queue()) }
 
 pub fn App.enter(edit self, take mode: Mode) { (@mode, @notice) = (mode, "") }
 

@@ -3,6 +3,7 @@ import extra/term_ui as ui
 import extra/tui { Style }
 import ./app { App }
 import ./coins { Coin }
+import ./forecasts { Forecast }
 import ./games { round_of }
 import ./moves { Side, Slot }
 import ./phrases { Phrase, alarming, bold, coin_name, faint, gain, journey, line, plain }
@@ -75,34 +76,36 @@ fn stock_and_percent(stall: Stall, handed_in: Coin) -> Phrase {
   rate = stall.rate(handed_in)
   (stock, percent) = (stall.till.count(rate.paid_in), rate.percent(handed_in))
   (stock_text, percent_text) = ("{stock}".pad_start(4), "{percent}%".pad_start(5))
-  stock_phrase = if stock == 0 { alarming(stock_text) } else { plain(stock_text) }
+  stock_phrase = if stock == 0 {
+    alarming(stock_text)
+  } else {
+    phrases.in_color_of(rate.paid_in, stock_text)
+  }
+
   stock_phrase + if percent > 100 { alarming(percent_text) } else { faint(percent_text) }
 }
 
-// Shows what each traveler would do if every changer passed until their visit.
 pub fn queue(app: App) {
   viewer = app.viewer()
-  var future = app.shown_square()
-  ui.panel(
-    "Travelers: the best route now, and the marks it makes {viewer.title}",
-    height: :fixed(5),
-    padding: (1, 0),
-    () => {
-      for place, traveler in app.game.queue() {
-        before = future
-        plan = match traveler.visit(edit future) {
-          some(offer) => journey(before, traveler.purse, offer.route)
-          none => phrases.amount(traveler.purse) + faint(", but no route pays enough")
-        }
+  title = "Travelers: the best route now, and the marks it makes {viewer.title}"
+  ui.panel(title, height: :fixed(5), padding: (1, 0), () => {
+    if app.game.is_over() { line(faint("The road is empty.")) }
+    for place, visit in app.coming_visits() { traveler_row(visit, place == 0, viewer) }
+  })
+}
 
-        name = traveler.title.pad_end(8)
-        who = if place == 0 { bold("▸ {name}") } else { plain("  {name}") }
-        ui.row(() => {
-          line(who + plain(" needs ") + coin_name(traveler.needs) + plain("  ") + plan)
-          ui.spacer()
-          line(gain(future.worth(viewer) - before.worth(viewer)))
-        })
-      }
-    },
-  )
+fn traveler_row(visit: Forecast, is_next: Bool, viewer: Changer) {
+  traveler = visit.traveler
+  name = traveler.title.pad_end(8)
+  who = if is_next { bold("▸ {name}") } else { plain("  {name}") }
+  plan = match visit.taken {
+    some(offer) => journey(visit.before, traveler.purse, offer.route)
+    none => phrases.amount(traveler.purse) + faint(", but no route pays enough")
+  }
+
+  ui.row(() => {
+    line(who + plain(" needs ") + coin_name(traveler.needs) + plain("  ") + plan)
+    ui.spacer()
+    line(gain(visit.gain(viewer)))
+  })
 }

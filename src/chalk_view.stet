@@ -3,27 +3,40 @@ import extra/term_ui as ui
 import ./app { App }
 import ./chalk_drafts { ChalkDraft }
 import ./coins { Coin }
-import ./phrases { bold, line }
-import ./moves
+import ./forecasts { Forecast }
+import ./moves { Slot, max_changes }
+import ./phrases { Phrase, alarming, bold, faint, journey, line, plain }
+import ./squares { Changer }
 
-pub fn show(edit app: App, shown: ChalkDraft) {
-  ui.text(
-    "Choose a tile with the arrows or a coin's letter, and type a number from 1 to 9. The travelers' routes above change as you type."
-  )
-  ui.text(
-    "A rate over 100% pays out more than it takes in. Tips may cover that, but a rival's loop leaves no tip."
-  )
+pub fn show(edit app: App, draft: ChalkDraft) {
+  ui.label("Choose a tile with the arrows or a coin's letter, and type 1 to 9.")
+  ui.label("")
+  line(faint("Each traveler's best route through your stall:"))
+  for visit in app.coming_visits() {
+    line(plain("  {visit.traveler.title.pad_end(9)}") + bid(visit, app.game.mover()))
+  }
+
   ui.spacer()
-  line(
-    bold("{shown.changes.size} of {moves.max_changes} tiles changed. ")
-      + phrases.alarming(app.notice)
-  )
+  line(bold("{draft.changes.size} of {max_changes} tiles changed. ") + alarming(app.notice))
+  handle_keys(edit app, draft)
+}
 
+fn bid(visit: Forecast, changer: Changer) -> Phrase {
+  offer = visit.bid(changer) else return faint("has none")
+  standing = match visit.taken {
+    none => faint("too stingy")
+    some(taken) if taken.route.has(changer) => bold("wins")
+    some(taken) if taken.pays == offer.pays => faint("loses a tie")
+    some(taken) => faint("beaten by {taken.pays.count - offer.pays.count}")
+  }
+
+  journey(visit.before, visit.traveler.purse, offer.route) + plain("  ") + standing
+}
+
+fn handle_keys(edit app: App, shown: ChalkDraft) {
   var draft = shown
   for coin in Coin.all {
-    if ui.is_pressed(:char(coin.letter)) {
-      draft.cursor = moves.Slot { handed_in: coin, side: :takes }
-    }
+    if ui.is_pressed(:char(coin.letter)) { draft.cursor = Slot { handed_in: coin, side: :takes } }
   }
 
   if ui.is_pressed(:up) { draft.move_by(-1) }
@@ -37,8 +50,8 @@ pub fn show(edit app: App, shown: ChalkDraft) {
     }
   }
 
-  if ui.is_pressed(:enter, help: "post the rates") { app.post(draft) }
-  if ui.is_pressed(:backspace, help: "put this rate back") { draft.restore_rate() }
+  if ui.is_pressed(:enter, help: "post") { app.post(draft) }
+  if ui.is_pressed(:backspace, help: "undo this rate") { draft.restore_rate() }
   if ui.is_pressed(:escape, help: "cancel") { app.enter(:choosing) }
   if draft != shown { app.enter(:chalking(draft)) }
 }

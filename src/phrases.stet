@@ -25,10 +25,14 @@ table color_of(coin: Coin) -> Color {
   :elk => :green
 }
 
-pub fn coin_name(coin: Coin) -> Phrase { styled(coin.title, Style { color: color_of(coin) }) }
+pub fn in_color_of(coin: Coin, text: Str) -> Phrase {
+  styled(text, Style { color: color_of(coin) })
+}
+
+pub fn coin_name(coin: Coin) -> Phrase { in_color_of(coin, coin.title) }
 
 pub fn amount(purse: Purse, width: Size = 0) -> Phrase {
-  styled("{purse.count} {purse.coin.title}".pad_start(width), Style { color: color_of(purse.coin) })
+  in_color_of(purse.coin, "{purse.count} {purse.coin.title}".pad_start(width))
 }
 
 pub fn gain(marks: Int) -> Phrase {

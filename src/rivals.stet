@@ -1,5 +1,6 @@
 // The computer's changers. They see only what a player sees: the square and the queue.
 import ./coins { Coin }
+import ./forecasts { forecast }
 import ./loops { best_loop, best_purse }
 import ./moves { Change, Move, Slot }
 import ./squares { Changer, Square, routes_up_to }
@@ -86,11 +87,9 @@ fn lead(square: Square, changer: Changer) -> Int {
 
 // The mover's lead, and what the queue would add to it if nobody touched a slate.
 fn prospects(square: Square, queue: [Traveler], mover: Changer) -> Int {
-  var future = square, score = weight_of_move * lead(square, mover)
-  for at, traveler in queue {
-    before = lead(future, mover)
-    _ = traveler.visit(edit future)
-    score += weights_of_queue[at] * (lead(future, mover) - before)
+  var score = weight_of_move * lead(square, mover)
+  for at, visit in forecast(square, queue) {
+    score += weights_of_queue[at] * (lead(visit.after, mover) - lead(visit.before, mover))
   }
 
   score

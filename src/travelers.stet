@@ -3,7 +3,7 @@ import ./coins { Coin, Purse }
 import ./squares { Route, Square, routes_up_to, same_slates, tip }
 import ./stalls { held }
 
-const max_trades = 3
+pub const max_trades = 3
 
 // A traveler carries the tip apart from the purse, in the same coin.
 pub data Traveler { title: Text, purse: Purse, needs: Coin }

@@ -195,3 +195,13 @@ test "random keys never leave a line that's cut off" (seed: u16) {
     expect not tester.press("").replace("slates…", "").contains("…")
   }
 }
+
+test "while chalking, a person sees how their stall stands with each traveler" {
+  var tester = Tester()
+  screen = tester.press("c")
+  expect screen.contains("Drover   8 Ant Mira→ 3 Elk Mira→ 3 Doe  beaten by 1")
+  expect screen.lines().last()
+    == "enter post  backspace undo this rate  escape cancel  ? rules  q quit"
+  expect tester.press("84").contains("Drover   8 Ant Mira→ 4 Elk Mira→ 4 Doe  loses a tie")
+  expect tester.press("85").contains("Drover   8 Ant Mira→ 5 Elk Mira→ 5 Doe  wins")
+}
