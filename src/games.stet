@@ -5,6 +5,7 @@ import ./moves { Move, tiles_changed }
 import ./squares { Changer, Square, tip }
 import ./stalls { held }
 import ./travelers { Offer, Traveler }
+import ./walks { Walk }
 
 const visible_travelers = 3
 
@@ -66,6 +67,23 @@ pub fn Game.play(edit self, move: Move) {
       and every coin: Coin {
         @square.total(coin) == (old @square).total(coin) + turn.brought_in(coin)
       }
+  }
+
+  // The next traveler takes the best offer on the slates as the move left them, if it's good
+  // enough.
+  claim if succeeds and @turns.last() is some(turn) {
+    turn.traveler == @travelers[(old @turns).size]
+      and match turn.traveler.best_offer(turn.after_move) {
+        some(offer) if 4 * offer.pays.worth() >= 3 * turn.traveler.purse.worth() =>
+          turn.taken == offer
+        else => turn.taken is none
+      }
+  }
+
+  // A walk adds just its promised profit to the mover's till.
+  claim if succeeds and move is :walk(purse, route) and @turns.last() is some(turn) {
+    profit = Walk { walker: turn.mover, purse, route }.profit(turn.before)
+    turn.after_move.worth(turn.mover) == turn.before.worth(turn.mover) + profit
   }
 
   (mover, before, traveler) = (@mover(), @square, @travelers[@turns.size])
