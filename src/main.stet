@@ -1,4 +1,4 @@
-// chalk-rates [--day N]
+// chalk-rates [DAY]
 //
 // Runs the game on the terminal until the player quits.
 import cli
@@ -11,10 +11,10 @@ import ./view
 
 // Chalk Rates in the Square, a market game for three money changers.
 data Options {
-  day: u64?,  // deal market day N, and not a random one
+  day: u64?,  // the number of the market day to deal, in place of a random one
 }
 
-Options is cli.Cli { day as "--day N" }
+Options is cli.Cli { day as "DAY" }
 
 // A random day has a short number, so that it's easy to note down and play again.
 const random_days = 100_000

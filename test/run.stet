@@ -1,6 +1,4 @@
-// Types into the built program, PROGRAM, on a terminal of its own, and checks what it draws.
-//
-// Keep this to starting, a key or two and quitting. Test whole screens with a ui.Session.
+// Plays a whole market day in the built program, PROGRAM, on a terminal of its own.
 import exec
 import net
 import settings
@@ -25,14 +23,23 @@ fn main() {
     input_permit: exec.any_input(),
   }
 
-  // To pass arguments, write "{program} ARG" in place of `program`.
-  :started(child) = exec.start(program, options) else panic("it didn't start")
+  :started(child) = exec.start("{program} 7", options) else panic("it didn't start")
   terminal = Exec.stream(child, :input) else panic("it has no terminal")
   var screen = tui.Pane.new(80, 24, 0)
-  wait_for(terminal, edit screen, "Market day")
-  terminal.add("1p".bytes)
-  wait_for(terminal, edit screen, "Round 2")
-  terminal.add("qy".bytes)
+  wait_for(terminal, edit screen, "Market day 7.")
+  terminal.add("h".bytes)
+  for round in 1..=8 {
+    wait_for(terminal, edit screen, "Round {round} of 8")
+
+    // The rivals take their own time in the first round, and are hurried after that.
+    terminal.add(if round == 1 { "c85\r" } else { "p  " })
+  }
+
+  wait_for(terminal, edit screen, "The closing bell rings")
+  terminal.add("\r".bytes)
+  wait_for(terminal, edit screen, "wins the day")
+  wait_for(terminal, edit screen, "could have set out with")
+  terminal.add("q".bytes)
 
   // Read to the end, since it can't end while the terminal's buffer is full.
   while tasks.limit_waits(10s, () => terminal.next()) is not none {}
