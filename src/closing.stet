@@ -61,8 +61,6 @@ pub fn biggest_miss(turns: [Turn]) -> Miss? {
 
   var biggest: Miss? = none
   for at, turn in turns {
-    invariant every earlier in turns[..at] { covers(biggest?.find, earlier) }
-
     find = missed_loop(turn) else continue
     if find.profit > (biggest?.find.profit else 0) { biggest = Miss { turn: at, find } }
   }

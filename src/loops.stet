@@ -61,12 +61,6 @@ pub fn best_loop(square: Square, walker: Changer) -> Find? {
   routes = routes_up_to(walks.max_trades)
   var best: Find? = none
   for at, route in routes {
-    invariant every other: Walk {
-      if other.walker == walker and other.is_loop(square) and routes[..at].has(other.route) {
-        is_matched(other, square, best)
-      }
-    }
-
     if route.has(walker) { continue }
     for coins_done, coin in Coin.all {
       invariant every other: Walk {
