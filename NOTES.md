@@ -14,3 +14,16 @@
 4. A loop is called profitable only if walking it really leaves more coins in my till, after rounding and till limits.
 5. On my turn I change at most two tiles of my own slate, or walk one purse from my own till. A move that's refused changes nothing.
 6. After market day every till is valued at the same prices, and no missed loop was more profitable than the one that's shown.
+
+## Other rules
+- The deal fixes which coin each line of a slate pays, and only its tiles change. No two stalls make the same trade, and tiles never run out.
+- Opening rates pay from 85% to 100%, so the day opens with no profitable loop.
+- A traveler brings 8 to 14 of one coin, and carries the tip besides. The next three travelers are in view.
+- Of routes that pay the same, a traveler takes the shortest, and then the one whose stalls come first in the order of play.
+- A route may return to a stall, and finds its till as the earlier trade left it.
+- A tip is paid after the trades, in the coin that the purse began with. Over four trades it's shared 2, 2, 1, 1.
+- A walk is refused if the walker's till can't cover the purse and any tip, or if the purse would come back empty. A walk that makes a loss is allowed.
+- Loops are compared by their profit in marks. Of missed loops that tie, the earliest is shown.
+- Tills that tie for the most share the win.
+- Mira always moves first, and is always played by a person. The computer sees only what a player sees.
+- A game isn't saved. It waits while the rules are open, or the terminal is too small.
