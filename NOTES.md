@@ -27,3 +27,4 @@
 - Tills that tie for the most share the win.
 - Mira always moves first, and is always played by a person. The computer sees only what a player sees.
 - A game isn't saved. It waits while the rules are open, or the terminal is too small.
+- Days are numbered from 0 to 4,294,967,295. After closing, `n` deals the next one.

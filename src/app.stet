@@ -33,7 +33,7 @@ pub type Mode = choosing | chalking(ChalkDraft) | packing | walking(WalkDraft)
 
 // `notice` says why the last key was refused, or is empty.
 pub data App {
-  seed: u64,
+  seed: u32,
   game: Game,
   lineup: Lineup = :solo,
   screen: Screen = :title,
@@ -43,7 +43,7 @@ pub data App {
   is_confirming_quit: Bool = false,
 }
 
-pub fn App.new(seed: u64) -> App { App { seed, game: Game(deal(seed)) } }
+pub fn App.new(seed: u32) -> App { App { seed, game: Game(deal(seed)) } }
 
 pub fn App.open_market(edit self, lineup: Lineup) { (@lineup, @screen) = (lineup, :market) }
 

@@ -11,7 +11,7 @@ import ./view
 
 // Chalk Rates in the Square, a market game for three money changers.
 data Options {
-  day: u64?,  // the number of the market day to deal, in place of a random one
+  day: u32?,  // the number of the market day to deal, in place of a random one
 }
 
 Options is cli.Cli { day as "DAY" }
@@ -39,7 +39,7 @@ fn run_on_screen(edit app: App) -> ui.Ending {
 
 fn main() -> u8 {
   options = cli.read<Options>("chalk-rates") catch e { return cli.report(e) }
-  var app = App(options.day else u64(Random.below(random_days)))
+  var app = App(options.day else u32(Random.below(random_days)))
   ending = run_on_screen(edit app) catch e {
     return io.report(1, "chalk-rates: can't use the terminal: {e}")
   }

@@ -205,3 +205,9 @@ test "while chalking, a person sees how their stall stands with each traveler" {
   expect tester.press("84").contains("Drover   8 Ant Mira→ 4 Elk Mira→ 4 Doe  loses a tie")
   expect tester.press("85").contains("Drover   8 Ant Mira→ 5 Elk Mira→ 5 Doe  wins")
 }
+
+test "the last day's number fits in the heading, and day 0 follows it" {
+  var tester = Tester()
+  tester.app = App(4_294_967_295)
+  expect tester.press("1").lines()[0].ends_with("Elk 7") and tester.app.next_day().seed == 0
+}
