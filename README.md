@@ -29,7 +29,7 @@ After every turn, a traveler takes the best route of up to three trades, and tip
 
 At closing, the game values each till and shows the most profitable loop that anyone missed.
 
-For a first move, deal day 7, press `1`, and type `c85`. The Drover's route switches from Pia's stall to yours. Enter posts the rate, and then you'll see what your rivals make of it.
+To see the risk for yourself, deal day 7, press `1`, and type `c85`. The Drover's route switches from Pia's stall to yours. Press Enter to post the rate, and watch Otto walk a loop through it.
 
 ## What's proved
 - An exchange pays the posted rate rounded down, or all that the till holds if that's less.
@@ -40,4 +40,4 @@ For a first move, deal day 7, press `1`, and type `c85`. The Drover's route swit
 - The richest tills win. The missed loop was profitable on the turn when it was missed, and no other missed loop would have made more, by any route or with any purse.
 
 ## What's only tested
-Whole days are compared with a separate model of the rules. That checks what the proofs take as given: how exchanges chain along a route, which walks are allowed, how tips are shared, which route wins a tie, that the chosen tiles are the ones posted, and whether a loop counts as taken. The deal, the computer's play, the keys and all that's drawn on the screen are only tested too. Overflow and indexes are checked at run time.
+Examples, and random turns that are compared with a separate model of the rules, check what the proofs take as given: how exchanges chain along a route, which walks are allowed, how tips are shared, which route wins a tie, that the chosen tiles are the ones posted, and whether a loop counts as taken. The deal, the computer's play, the keys and all that's drawn on the screen are only tested too. Overflow and indexes are checked at run time.
