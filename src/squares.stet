@@ -35,8 +35,52 @@ pub spec fn same_slates(a: Square, b: Square) -> Bool {
   every changer: Changer { a.stall(changer).slate == b.stall(changer).slate }
 }
 
+// The next three functions say what a route means, for the claims here and in later modules. They
+// call none of the code that makes trades, so that a slip there can't change them too.
+
+// Each trade pays in the coin that its stall posts for the coin in hand.
+pub spec fn Square.coin_after(self, start: Coin, route: [Changer]) -> Coin {
+  last = route.last() else return start
+  @stall(last).rate(@coin_after(start, route[..route.size - 1])).paid_in
+}
+
+// Each trade takes all that the one before it paid. It pays the posted rate rounded down, or what
+// the earlier trades left in its till if that's less.
+pub spec fn Square.count_after(self, purse: Purse, route: [Changer]) -> Int {
+  last = route.last() else return purse.count
+  earlier = route[..route.size - 1]
+  rate = @stall(last).rate(@coin_after(purse.coin, earlier))
+  owed = @count_after(purse, earlier) * rate.pays / rate.takes
+  min(owed, @stock_after(purse, earlier, last, rate.paid_in))
+}
+
+// Each trade changes only its own stall's till, by what crossed the counter.
+pub spec fn Square.stock_after(
+  self,
+  purse: Purse,
+  route: [Changer],
+  at: Changer,
+  coin: Coin,
+) -> Int {
+  last = route.last() else return @stall(at).till.count(coin)
+  earlier = route[..route.size - 1]
+  taken = if @coin_after(purse.coin, earlier) == coin { @count_after(purse, earlier) } else { 0 }
+  paid = if @coin_after(purse.coin, route) == coin { @count_after(purse, route) } else { 0 }
+  @stock_after(purse, earlier, at, coin) + if at == last { taken - paid } else { 0 }
+}
+
+// Whether `paid` is what the route's exchanges pay, one after another.
+pub spec fn Square.pays(self, purse: Purse, route: [Changer], paid: Purse) -> Bool {
+  paid.coin == @coin_after(purse.coin, route) and paid.count == @count_after(purse, route)
+}
+
 // Exchanges the purse at each stall in turn, and returns what it ends up as.
 pub fn Square.follow(edit self, purse: Purse, route: [Changer]) -> Purse {
+  claim (old self).pays(purse, route, result)
+  claim every changer: Changer, coin: Coin {
+    @stall(changer).till.count(coin) == (old self).stock_after(purse, route, changer, coin)
+  }
+
   claim result.coin == (old self).destination(purse.coin, route)
   claim every coin: Coin {
     @total(coin) + held(result, coin) == (old self).total(coin) + held(purse, coin)
@@ -48,13 +92,22 @@ pub fn Square.follow(edit self, purse: Purse, route: [Changer]) -> Purse {
   }
 
   var in_hand = purse
-  for changer in route { in_hand = @stall(changer).exchange(in_hand) }
+  for done, changer in route {
+    invariant (old self).pays(purse, route[..done], in_hand)
+    invariant every each: Changer, coin: Coin {
+      @stall(each).till.count(coin) == (old self).stock_after(purse, route[..done], each, coin)
+    }
+
+    in_hand = @stall(changer).exchange(in_hand)
+  }
+
   in_hand
 }
 
 // What following the route would pay. It really makes the trades, on a copy, since a route that
 // returns to a stall finds the till as its earlier trade left it.
 pub fn Square.quote(self, purse: Purse, route: [Changer]) -> Purse {
+  claim @pays(purse, route, result)
   claim result.coin == @destination(purse.coin, route)
 
   var trial = self
@@ -65,6 +118,14 @@ pub data Trade { changer: Changer, rate: Rate, handed_in: Purse, paid: Purse }
 
 // A quote, trade by trade.
 pub fn Square.trades(self, purse: Purse, route: [Changer]) -> List<Trade> {
+  claim result.size == route.size
+  claim every at, trade in result {
+    trade.changer == route[at]
+      and trade.rate == @stall(route[at]).rate(trade.handed_in.coin)
+      and @pays(purse, route[..at], trade.handed_in)
+      and @pays(purse, route[..at + 1], trade.paid)
+  }
+
   List.filled_by(route.size, at => {
     handed_in = @quote(purse, route[..at])
     rate = @stall(route[at]).rate(handed_in.coin)
@@ -74,6 +135,8 @@ pub fn Square.trades(self, purse: Purse, route: [Changer]) -> List<Trade> {
 
 // The coin that a route ends in.
 pub fn Square.destination(self, start: Coin, route: [Changer]) -> Coin {
+  claim result == @coin_after(start, route)
+
   last = route.last() else return start
   @stall(last).rate(@destination(start, route[..route.size - 1])).paid_in
 }

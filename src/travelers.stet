@@ -1,6 +1,6 @@
 // Travelers, who bring one coin and take the best route to another.
 import ./coins { Coin, Purse }
-import ./squares { Route, Square, routes_up_to, same_slates, tip }
+import ./squares { Changer, Route, Square, routes_up_to, same_slates, tip }
 import ./stalls { held }
 
 pub const max_trades = 3
@@ -10,20 +10,21 @@ pub data Traveler { title: Text, purse: Purse, needs: Coin }
 
 pub data Offer { route: Route, pays: Purse }
 
+// A route that the traveler could take.
+spec fn Traveler.is_served_by(self, square: Square, route: [Changer]) -> Bool {
+  1 <= route.size <= 3 and square.coin_after(@purse.coin, route) == @needs
+}
+
 // The route that pays the most of the coin that the traveler needs. Of those that tie, it's the
 // first of the shortest.
 pub fn Traveler.best_offer(self, square: Square) -> Offer? {
   claim if result is some(offer) {
-    1 <= offer.route.size <= 3
-      and offer.pays == square.quote(@purse, offer.route)
-      and offer.pays.coin == @needs
+    @is_served_by(square, offer.route) and square.pays(@purse, offer.route, offer.pays)
   }
 
   claim every route: Route {
-    if square.quote(@purse, route) returns pays {
-      if 1 <= route.size <= 3 and pays.coin == @needs {
-        result is some(offer) and offer.pays.count >= pays.count
-      }
+    if @is_served_by(square, route) {
+      result is some(offer) and offer.pays.count >= square.count_after(@purse, route)
     }
   }
 
@@ -31,8 +32,8 @@ pub fn Traveler.best_offer(self, square: Square) -> Offer? {
   var best: Offer? = none
   for at, route in routes {
     invariant every tried in routes[..at] {
-      if square.destination(@purse.coin, tried) == @needs {
-        best is some(offer) and offer.pays.count >= square.quote(@purse, tried).count
+      if @is_served_by(square, tried) {
+        best is some(offer) and offer.pays.count >= square.count_after(@purse, tried)
       }
     }
 
