@@ -80,6 +80,11 @@ pub fn Game.play(edit self, move: Move) {
       }
   }
 
+  // The visit changes each till by just that traveler's trades and tip there.
+  claim if succeeds and @turns.last() is some(turn) {
+    turn.traveler.leaves(turn.after_move, turn.taken, @square)
+  }
+
   // A walk adds just its promised profit to the mover's till.
   claim if succeeds and move is :walk(purse, route) and @turns.last() is some(turn) {
     profit = Walk { walker: turn.mover, purse, route }.profit(turn.before)

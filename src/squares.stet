@@ -141,9 +141,45 @@ pub fn Square.destination(self, start: Coin, route: [Changer]) -> Coin {
   @stall(last).rate(@destination(start, route[..route.size - 1])).paid_in
 }
 
+// A changer's part of a tip. No route that's tipped has more than four trades.
+pub spec fn tip_for(changer: Changer, route: [Changer]) -> Int {
+  match route {
+    [a] => share(6, a, changer)
+    [a, b] => share(3, a, changer) + share(3, b, changer)
+    [a, b, c] => share(2, a, changer) + share(2, b, changer) + share(2, c, changer)
+    [a, b, c, d] =>
+      share(2, a, changer) + share(2, b, changer) + share(1, c, changer) + share(1, d, changer)
+    else => 0
+  }
+}
+
+spec fn share(coins: Int, paid_to: Changer, changer: Changer) -> Int {
+  if paid_to == changer { coins } else { 0 }
+}
+
+// How many of a tip's first `dealt` coins go to this changer.
+spec fn dealt_to(changer: Changer, route: [Changer], dealt: Int) -> Int {
+  if dealt <= 0 or route.is_empty() { return 0 }
+  dealt_to(changer, route, dealt - 1) + share(1, route[(dealt - 1) % route.size], changer)
+}
+
+proof fn dealing_gives_the_shares(changer: Changer, route: [Changer]) {
+  require 1 <= route.size <= 4
+  claim dealt_to(changer, route, 6) == tip_for(changer, route) by {
+    unfold dealt_to(changer, route, 6) 7
+    cases route.size
+  }
+}
+
 // Shares a customer's tip among the trades of their route, by dealing it out a coin at a time.
 pub fn Square.leave_tip(edit self, coin: Coin, route: [Changer]) {
-  proved require route.size >= 1
+  proved require 1 <= route.size <= 4
+  claim every changer: Changer, each: Coin {
+    @stall(changer).till.count(each)
+      == (old self).stall(changer).till.count(each)
+        + if each == coin { tip_for(changer, route) } else { 0 }
+  }
+
   claim every each: Coin {
     @total(each) == (old self).total(each) + if each == coin { tip } else { 0 }
   }
@@ -156,8 +192,17 @@ pub fn Square.leave_tip(edit self, coin: Coin, route: [Changer]) {
   for dealt in 0..tip {
     invariant @total(coin) == (old self).total(coin) + dealt
     invariant every other: Coin { other == coin or @total(other) == (old self).total(other) }
+    invariant every changer: Changer, each: Coin {
+      @stall(changer).till.count(each)
+        == (old self).stall(changer).till.count(each)
+          + if each == coin { dealt_to(changer, route, dealt) } else { 0 }
+    }
 
     @stall(route[dealt % route.size]).till.add(Purse(1, coin))
+  }
+
+  prove every changer: Changer { dealt_to(changer, route, 6) == tip_for(changer, route) } by {
+    dealing_gives_the_shares(changer, route)
   }
 }
 

@@ -1,6 +1,6 @@
 // Travelers, who bring one coin and take the best route to another.
 import ./coins { Coin, Purse }
-import ./squares { Changer, Route, Square, routes_up_to, same_slates, tip }
+import ./squares { Changer, Route, Square, routes_up_to, same_slates, tip, tip_for }
 import ./stalls { held }
 
 pub const max_trades = 3
@@ -49,9 +49,19 @@ pub fn Traveler.best_offer(self, square: Square) -> Offer? {
 // Without this limit, the only stall with a coin in stock could take a whole purse for nothing.
 fn Traveler.accepts(self, offer: Offer) -> Bool { 4 * offer.pays.worth() >= 3 * @purse.worth() }
 
+// Whether `after` is just `before` with this traveler's trades and tip, till by till.
+pub spec fn Traveler.leaves(self, before: Square, taken: Offer?, after: Square) -> Bool {
+  offer = taken else return after == before
+  same_slates(after, before) and every changer: Changer, coin: Coin {
+    after.stall(changer).till.count(coin)
+      == before.stock_after(@purse, offer.route, changer, coin)
+        + if coin == @purse.coin { tip_for(changer, offer.route) } else { 0 }
+  }
+}
+
 // Takes the best route and leaves a tip. Returns none if the traveler moves on without trading.
 pub fn Traveler.visit(self, edit square: Square) -> Offer? {
-  claim same_slates(square, old square)
+  claim @leaves(old square, result, square)
   claim match @best_offer(old square) {
     some(offer) if 4 * offer.pays.worth() >= 3 * @purse.worth() => result == offer
     else => result is none and square == old square
