@@ -1,6 +1,6 @@
 // A changer's walk: a purse from their own till, exchanged at their rivals' stalls.
 import ./coins { Coin, Purse }
-import ./squares { Changer, Route, Square, same_slates }
+import ./squares { Changer, Route, Square, same_slates, tip_for }
 
 pub const max_trades = 4
 
@@ -14,12 +14,56 @@ pub table Problem  | message: Str {
   comes_back_empty | "That purse would come back empty."
 }
 
+// The rules of a walk, for the claims. They call none of the code that they judge.
+
+pub spec fn Walk.comes_full_circle(self, square: Square) -> Bool {
+  square.coin_after(@purse.coin, @route) == @purse.coin
+}
+
+// How many of the purse's coin leave the walker's till.
+spec fn Walk.cost(self, square: Square) -> Int {
+  @purse.count + if @comes_full_circle(square) { 0 } else { 6 }
+}
+
+pub spec fn Walk.is_allowed(self, square: Square) -> Bool {
+  1 <= @route.size <= 4
+    and not @route.has(@walker)
+    and @cost(square) <= square.stall(@walker).till.count(@purse.coin)
+    and square.count_after(@purse, @route) > 0
+}
+
+pub spec fn Walk.marks_made(self, square: Square) -> Int {
+  square.count_after(@purse, @route) * square.coin_after(@purse.coin, @route).worth
+    - @cost(square) * @purse.coin.worth
+}
+
+// Whether `after` is just `before` with this walk made, till by till.
+pub spec fn Walk.leaves(self, before: Square, after: Square) -> Bool {
+  same_slates(after, before) and every changer: Changer, coin: Coin {
+    count = after.stall(changer).till.count(coin)
+    if changer == @walker {
+      spent = if coin == @purse.coin { @cost(before) } else { 0 }
+      is_paid_in = coin == before.coin_after(@purse.coin, @route)
+      brought_home = if is_paid_in { before.count_after(@purse, @route) } else { 0 }
+      count == before.stall(changer).till.count(coin) - spent + brought_home
+    } else {
+      is_tipped = coin == @purse.coin and not @comes_full_circle(before)
+      tipped = if is_tipped { tip_for(changer, @route) } else { 0 }
+      count == before.stock_after(@purse, @route, changer, coin) + tipped
+    }
+  }
+}
+
 pub fn Walk.is_loop(self, square: Square) -> Bool {
+  claim result == @comes_full_circle(square)
+
   square.destination(@purse.coin, @route) == @purse.coin
 }
 
 // A walker who ends in another coin is a customer, and tips as a traveler does.
 pub fn Walk.tip(self, square: Square) -> Size {
+  claim @purse.count + result == @cost(square)
+
   if @is_loop(square) { 0 } else { squares.tip }
 }
 
@@ -28,10 +72,14 @@ fn Walk.outlay(self, square: Square) -> Purse { Purse(@purse.count + @tip(square
 
 // In marks, after rounding, till limits and the tip.
 pub fn Walk.profit(self, square: Square) -> Int {
+  claim result == @marks_made(square)
+
   square.quote(@purse, @route).worth() - @outlay(square).worth()
 }
 
 pub fn Walk.problem(self, square: Square) -> Problem? {
+  claim (result is none) == @is_allowed(square)
+
   if @route.is_empty() { return :no_trades }
   if @route.size > max_trades { return :too_long }
   if @route.has(@walker) { return :own_stall }
@@ -42,13 +90,19 @@ pub fn Walk.problem(self, square: Square) -> Problem? {
 
 // Returns none if the walk isn't allowed.
 pub fn Walk.legal_profit(self, square: Square) -> Int? {
+  claim if result is some(profit) {
+    @is_allowed(square) and profit == @marks_made(square)
+  } else {
+    not @is_allowed(square)
+  }
+
   if @problem(square) is none { @profit(square) } else { none }
 }
 
 pub fn Walk.make(self, edit square: Square) {
   spec till_before = (old square).stall(@walker).till
-  claim fails == (@problem(old square) is not none)
-  claim if fails { square == old square }
+  claim succeeds == @is_allowed(old square)
+  claim if fails { square == old square } else { @leaves(old square, square) }
   claim if succeeds {
     1 <= @route.size <= 4 and @purse.count <= till_before.count(@purse.coin)
   }
@@ -58,11 +112,11 @@ pub fn Walk.make(self, edit square: Square) {
 
   // The profit that was promised is what really arrives in the walker's till.
   claim if succeeds {
-    square.stall(@walker).till.worth() == till_before.worth() + @profit(old square)
+    square.stall(@walker).till.worth() == till_before.worth() + @marks_made(old square)
   }
 
   // A loop that's called profitable leaves more of its coin in the till, and no less of any other.
-  claim if succeeds and @is_loop(old square) and @profit(old square) > 0 {
+  claim if succeeds and @comes_full_circle(old square) and @marks_made(old square) > 0 {
     square.stall(@walker).till.count(@purse.coin) > till_before.count(@purse.coin)
       and every coin: Coin {
         square.stall(@walker).till.count(coin) >= till_before.count(coin)
