@@ -52,6 +52,7 @@ pub fn Game.queue(self) -> [Traveler] { @travelers[@turns.size..].first_items(vi
 // Makes the mover's move, and then lets the next traveler trade.
 pub fn Game.play(edit self, move: Move) {
   require not @is_over()
+  claim succeeds == move.is_allowed(old @square, (old self).mover())
   claim if fails { self == old self }
   claim every changer: Changer {
     tiles_changed(@square.stall(changer), (old @square).stall(changer))
@@ -64,6 +65,7 @@ pub fn Game.play(edit self, move: Move) {
       and turn.mover == (old self).mover()
       and turn.before == old @square
       and turn.move == move
+      and move.leaves(turn.before, turn.mover, turn.after_move)
       and every coin: Coin {
         @square.total(coin) == (old @square).total(coin) + turn.brought_in(coin)
       }
@@ -87,7 +89,7 @@ pub fn Game.play(edit self, move: Move) {
 
   // A walk adds just its promised profit to the mover's till.
   claim if succeeds and move is :walk(purse, route) and @turns.last() is some(turn) {
-    profit = Walk { walker: turn.mover, purse, route }.profit(turn.before)
+    profit = Walk { walker: turn.mover, purse, route }.marks_made(turn.before)
     turn.after_move.worth(turn.mover) == turn.before.worth(turn.mover) + profit
   }
 

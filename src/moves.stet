@@ -24,12 +24,28 @@ pub fn Slot.tile_at(self, stall: Stall) -> Tile {
   }
 }
 
+// The tile that was last chosen for the slot, or else the one that was there.
+spec fn Slot.tile_after(self, stall: Stall, changes: [Change]) -> Int {
+  last = changes.last() else return @tile_at(stall)
+  if last.slot == self { last.tile } else { @tile_after(stall, changes[..changes.size - 1]) }
+}
+
+// Whether `after` is just `before` with the chosen tiles posted.
+spec fn posts(changes: [Change], before: Stall, after: Stall) -> Bool {
+  after.till == before.till and every handed_in: Coin {
+    rate = after.rate(handed_in)
+    rate.takes == Slot { handed_in, side: :takes }.tile_after(before, changes)
+      and rate.pays == Slot { handed_in, side: :pays }.tile_after(before, changes)
+      and rate.paid_in == before.rate(handed_in).paid_in
+  }
+}
+
 pub fn chalk(edit stall: Stall, changes: Changes) {
-  claim stall.till == old stall.till
+  claim posts(changes, old stall, stall)
   claim tiles_changed(stall, old stall) <= 2
-  claim every coin: Coin { stall.rate(coin).paid_in == (old stall).rate(coin).paid_in }
 
   for done, change in changes {
+    invariant posts(changes[..done], old stall, stall)
     invariant tiles_changed(stall, old stall) <= done
 
     edit rate = stall.slate[Int(change.slot.handed_in)]
@@ -48,8 +64,26 @@ pub spec fn tiles_changed(a: Stall, b: Stall) -> Int {
   Coin.all.sum(coin => tiles_changed_in_rate(a.rate(coin), b.rate(coin)))
 }
 
+pub spec fn Move.is_allowed(self, square: Square, mover: Changer) -> Bool {
+  match self {
+    :walk(purse, route) => Walk { walker: mover, purse, route }.is_allowed(square)
+    :chalk(_) | :pass => true
+  }
+}
+
+// Whether `after` is just `before` with this move made.
+pub spec fn Move.leaves(self, before: Square, mover: Changer, after: Square) -> Bool {
+  match self {
+    :chalk(changes) => posts(changes, before.stall(mover), after.stall(mover))
+      and every rival: Changer { rival == mover or after.stall(rival) == before.stall(rival) }
+    :walk(purse, route) => Walk { walker: mover, purse, route }.leaves(before, after)
+    :pass => after == before
+  }
+}
+
 pub fn Move.make(self, edit square: Square, mover: Changer) {
-  claim if fails { square == old square }
+  claim succeeds == @is_allowed(old square, mover)
+  claim if fails { square == old square } else { @leaves(old square, mover, square) }
   claim every coin: Coin { square.total(coin) == (old square).total(coin) }
   claim tiles_changed(square.stall(mover), (old square).stall(mover)) <= 2
   claim every rival: Changer {
