@@ -75,11 +75,7 @@ pub fn Game.play(edit self, move: Move) {
   // enough.
   claim if succeeds and @turns.last() is some(turn) {
     turn.traveler == @travelers[(old @turns).size]
-      and match turn.traveler.best_offer(turn.after_move) {
-        some(offer) if 4 * offer.pays.worth() >= 3 * turn.traveler.purse.worth() =>
-          turn.taken == offer
-        else => turn.taken is none
-      }
+      and turn.traveler.chooses(turn.after_move, turn.taken)
   }
 
   // The visit changes each till by just that traveler's trades and tip there.

@@ -206,9 +206,24 @@ pub fn Square.leave_tip(edit self, coin: Coin, route: [Changer]) {
   }
 }
 
+// The order that settles a tie: the shorter route, and then the one whose stalls come first in the
+// order of play.
+pub spec fn precedes(a: [Changer], b: [Changer]) -> Bool {
+  if a.size != b.size or a.is_empty() { return a.size < b.size }
+  last = a.size - 1
+  if a[..last] == b[..last] { Int(a[last]) < Int(b[last]) } else { precedes(a[..last], b[..last]) }
+}
+
+pub spec fn are_in_order(routes: [Route]) -> Bool {
+  every later in 0..routes.size {
+    every earlier in 0..later { precedes(routes[earlier], routes[later]) }
+  }
+}
+
 // Every route of 1 to `max_trades` trades, with shorter ones first.
 pub fn routes_up_to(max_trades: Size) -> List<Route> {
   claim every route: Route { result.has(route) == (1 <= route.size <= max_trades) }
+  claim are_in_order(result)
 
   if max_trades == 0 { return [] }
   var routes: List<Route> = [[:mira], [:otto], [:pia]]
@@ -217,6 +232,14 @@ pub fn routes_up_to(max_trades: Size) -> List<Route> {
     invariant every route: Route {
       routes.has(route)
         == (route.size == 1 or route.size > 1 and starts[..at].has(route[..route.size - 1]))
+    }
+
+    invariant are_in_order(routes)
+
+    prove every route in routes {
+      precedes(route, start + [:mira])
+        and precedes(route, start + [:otto])
+        and precedes(route, start + [:pia])
     }
 
     routes.extend([start + [:mira], start + [:otto], start + [:pia]])

@@ -1,6 +1,6 @@
 // Travelers, who bring one coin and take the best route to another.
 import ./coins { Coin, Purse }
-import ./squares { Changer, Route, Square, routes_up_to, same_slates, tip, tip_for }
+import ./squares { Changer, Route, Square, precedes, routes_up_to, same_slates, tip, tip_for }
 import ./stalls { held }
 
 pub const max_trades = 3
@@ -15,26 +15,40 @@ spec fn Traveler.is_served_by(self, square: Square, route: [Changer]) -> Bool {
   1 <= route.size <= 3 and square.coin_after(@purse.coin, route) == @needs
 }
 
+// The offer pays more than the route does, or else it wins their tie.
+spec fn Traveler.prefers(self, square: Square, offer: Offer, route: [Changer]) -> Bool {
+  pays = square.count_after(@purse, route)
+  offer.pays.count > pays
+    or offer.pays.count == pays and (offer.route == route or precedes(offer.route, route))
+}
+
+spec fn Traveler.is_best(self, square: Square, offer: Offer) -> Bool {
+  @is_served_by(square, offer.route)
+    and square.pays(@purse, offer.route, offer.pays)
+    and every route: Route {
+      if @is_served_by(square, route) { @prefers(square, offer, route) }
+    }
+}
+
 // The route that pays the most of the coin that the traveler needs. Of those that tie, it's the
 // first of the shortest.
 pub fn Traveler.best_offer(self, square: Square) -> Offer? {
-  claim if result is some(offer) {
-    @is_served_by(square, offer.route) and square.pays(@purse, offer.route, offer.pays)
-  }
-
-  claim every route: Route {
-    if @is_served_by(square, route) {
-      result is some(offer) and offer.pays.count >= square.count_after(@purse, route)
-    }
+  claim match result {
+    some(offer) => @is_best(square, offer)
+    none => every route: Route { not @is_served_by(square, route) }
   }
 
   routes = routes_up_to(max_trades)
   var best: Offer? = none
   for at, route in routes {
     invariant every tried in routes[..at] {
-      if @is_served_by(square, tried) {
-        best is some(offer) and offer.pays.count >= square.count_after(@purse, tried)
-      }
+      if @is_served_by(square, tried) { best is some(offer) and @prefers(square, offer, tried) }
+    }
+
+    invariant if best is some(offer) {
+      routes[..at].has(offer.route)
+        and @is_served_by(square, offer.route)
+        and square.pays(@purse, offer.route, offer.pays)
     }
 
     if square.destination(@purse.coin, route) != @needs { continue }
@@ -49,6 +63,20 @@ pub fn Traveler.best_offer(self, square: Square) -> Offer? {
 // Without this limit, the only stall with a coin in stock could take a whole purse for nothing.
 fn Traveler.accepts(self, offer: Offer) -> Bool { 4 * offer.pays.worth() >= 3 * @purse.worth() }
 
+spec fn Traveler.loses_over_a_quarter(self, square: Square, route: [Changer]) -> Bool {
+  4 * square.count_after(@purse, route) * @needs.worth < 3 * @purse.count * @purse.coin.worth
+}
+
+// A traveler takes the best route, and moves on just when every route would lose too much.
+pub spec fn Traveler.chooses(self, square: Square, taken: Offer?) -> Bool {
+  match taken {
+    some(offer) => @is_best(square, offer) and not @loses_over_a_quarter(square, offer.route)
+    none => every route: Route {
+      if @is_served_by(square, route) { @loses_over_a_quarter(square, route) }
+    }
+  }
+}
+
 // Whether `after` is just `before` with this traveler's trades and tip, till by till.
 pub spec fn Traveler.leaves(self, before: Square, taken: Offer?, after: Square) -> Bool {
   offer = taken else return after == before
@@ -61,11 +89,8 @@ pub spec fn Traveler.leaves(self, before: Square, taken: Offer?, after: Square) 
 
 // Takes the best route and leaves a tip. Returns none if the traveler moves on without trading.
 pub fn Traveler.visit(self, edit square: Square) -> Offer? {
+  claim @chooses(old square, result)
   claim @leaves(old square, result, square)
-  claim match @best_offer(old square) {
-    some(offer) if 4 * offer.pays.worth() >= 3 * @purse.worth() => result == offer
-    else => result is none and square == old square
-  }
 
   // The tills gain just what the traveler brought, and lose just what was offered.
   claim if result is some(offer) {
