@@ -27,17 +27,43 @@ spec fn Turn.brought_in(self, coin: Coin) -> Int {
     - held(offer.pays, coin)
 }
 
+// Whether the turn went by the rules, and left the square as `after`.
+spec fn Turn.leads_to(self, after: Square) -> Bool {
+  @move.is_allowed(@before, @mover)
+    and @move.leaves(@before, @mover, @after_move)
+    and @traveler.chooses(@after_move, @taken)
+    and @traveler.leaves(@after_move, @taken, after)
+}
+
 pub type Game {
   pub readonly square: Square,
   pub readonly turns: List<Turn>,
   travelers: List<Traveler>,
 }
+  // The changers move in order, and the travelers come in order, one for each turn.
+  claim @turns.size <= @travelers.size and every at, turn in @turns {
+    Int(turn.mover) == at % 3 and turn.traveler == @travelers[at]
+  }
+
+  // The news and the closing screen are drawn from these turns. Each starts where the one before it
+  // ended, so nothing happens in the square that they don't record.
+  claim every at, turn in @turns {
+    turn.leads_to(if at + 1 < @turns.size { @turns[at + 1].before } else { @square })
+  }
 
 pub fn Game.new(deal: Deal) -> Game {
+  claim result.square == deal.square
+    and result.travelers == deal.travelers
+    and result.turns.is_empty()
+
   Game { square: deal.square, turns: [], travelers: deal.travelers }
 }
 
-pub fn Game.is_over(self) -> Bool { @turns.size >= @travelers.size }
+pub fn Game.is_over(self) -> Bool {
+  claim result == (@turns.size == @travelers.size)
+
+  @turns.size >= @travelers.size
+}
 
 pub fn Game.mover(self) -> Changer { Changer.all[@turns.size % Changer.all.size] }
 
@@ -54,6 +80,7 @@ pub fn Game.play(edit self, move: Move) {
   require not @is_over()
   claim succeeds == move.is_allowed(old @square, (old self).mover())
   claim if fails { self == old self }
+  claim @travelers == old @travelers
   claim every changer: Changer {
     tiles_changed(@square.stall(changer), (old @square).stall(changer))
       <= if changer == (old self).mover() { 2 } else { 0 }
@@ -65,22 +92,11 @@ pub fn Game.play(edit self, move: Move) {
       and turn.mover == (old self).mover()
       and turn.before == old @square
       and turn.move == move
-      and move.leaves(turn.before, turn.mover, turn.after_move)
+      and turn.traveler == @travelers[(old @turns).size]
+      and turn.leads_to(@square)
       and every coin: Coin {
         @square.total(coin) == (old @square).total(coin) + turn.brought_in(coin)
       }
-  }
-
-  // The next traveler takes the best offer on the slates as the move left them, if it's good
-  // enough.
-  claim if succeeds and @turns.last() is some(turn) {
-    turn.traveler == @travelers[(old @turns).size]
-      and turn.traveler.chooses(turn.after_move, turn.taken)
-  }
-
-  // The visit changes each till by just that traveler's trades and tip there.
-  claim if succeeds and @turns.last() is some(turn) {
-    turn.traveler.leaves(turn.after_move, turn.taken, @square)
   }
 
   // A walk adds just its promised profit to the mover's till.
