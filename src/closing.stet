@@ -1,6 +1,6 @@
 // The reckoning after market day: who won, and the best loop that got away.
 import ./games { Turn }
-import ./loops { Find, best_loop, is_matched }
+import ./loops { Find, best_loop, is_profitable_loop }
 import ./squares { Changer, Square }
 import ./walks { Walk }
 
@@ -19,33 +19,38 @@ pub fn winners(square: Square) -> List<Changer> {
 // A loop that was open to the mover on a turn, which counts from 0.
 pub data Miss { turn: Size, find: Find }
 
+// The same as `loop_profit`, for the claims.
+spec fn made_by_looping(turn: Turn) -> Int? {
+  :walk(purse, route) = turn.move else return none
+  walk = Walk { walker: turn.mover, purse, route }
+  if walk.comes_full_circle(turn.before) { walk.marks_made(turn.before) } else { none }
+}
+
 // What the mover made by walking a loop, or none if they did something else.
 pub fn loop_profit(turn: Turn) -> Int? {
+  claim result == made_by_looping(turn)
+
   :walk(purse, route) = turn.move else return none
   walk = Walk { walker: turn.mover, purse, route }
   if walk.is_loop(turn.before) { walk.profit(turn.before) } else { none }
 }
 
-spec fn was_missed(find: Find, turn: Turn) -> Bool {
-  find.walk.walker == turn.mover
-    and find.walk.is_loop(turn.before)
-    and find.profit > 0
-    and (if find.walk.legal_profit(turn.before) returns profit { profit == find.profit })
-    and (if loop_profit(turn) returns walked {
-      if walked is some(made) { made < find.profit }
-    })
+// The mover could have walked this loop at a profit, and didn't walk one that made as much.
+spec fn was_missed(walk: Walk, turn: Turn) -> Bool {
+  is_profitable_loop(walk, turn.before, turn.mover)
+    and walk.marks_made(turn.before) > (made_by_looping(turn) else 0)
 }
 
-// No loop that was missed on this turn makes more than `best`.
-spec fn covers(best: Find?, turn: Turn) -> Bool {
-  every other: Find {
-    if was_missed(other, turn) { is_matched(other.walk, turn.before, best) }
+// No loop that was missed on this turn makes more than `marks`.
+spec fn misses_at_most(turn: Turn, marks: Int) -> Bool {
+  every walk: Walk {
+    if was_missed(walk, turn) { walk.marks_made(turn.before) <= marks }
   }
 }
 
 fn missed_loop(turn: Turn) -> Find? {
-  claim if result is some(find) { was_missed(find, turn) }
-  claim covers(result, turn)
+  claim if result is some(find) { was_missed(find.walk, turn) and find.is_true_of(turn.before) }
+  claim misses_at_most(turn, result?.profit else 0)
 
   best = try best_loop(turn.before, turn.mover)
   if loop_profit(turn) is some(made) and made >= best.profit { none } else { best }
@@ -54,10 +59,13 @@ fn missed_loop(turn: Turn) -> Find? {
 // The most profitable loop that anyone missed. Of those that tie, it's the earliest.
 pub fn biggest_miss(turns: [Turn]) -> Miss? {
   claim if result is some(miss) {
-    miss.turn < turns.size and was_missed(miss.find, turns[miss.turn])
+    miss.turn < turns.size
+      and was_missed(miss.find.walk, turns[miss.turn])
+      and miss.find.is_true_of(turns[miss.turn].before)
+      and every earlier in 0..miss.turn { misses_at_most(turns[earlier], miss.find.profit - 1) }
   }
 
-  claim every turn in turns { covers(result?.find, turn) }
+  claim every turn in turns { misses_at_most(turn, result?.find.profit else 0) }
 
   var biggest: Miss? = none
   for at, turn in turns {

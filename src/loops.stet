@@ -6,11 +6,27 @@ import ./walks { Walk }
 // A walk that's allowed, and what it would make.
 pub data Find { walk: Walk, profit: Int }
 
-// If `walk` is allowed and profitable, then `best` makes at least as much.
-pub spec fn is_matched(walk: Walk, square: Square, best: Find?) -> Bool {
-  if walk.legal_profit(square) returns profit {
-    if profit is some(made) and made > 0 { best is some(find) and find.profit >= made }
-  }
+pub spec fn Find.is_true_of(self, square: Square) -> Bool {
+  @walk.is_allowed(square) and @profit == @walk.marks_made(square)
+}
+
+pub spec fn is_profitable_loop(walk: Walk, square: Square, walker: Changer) -> Bool {
+  walk.walker == walker
+    and walk.is_allowed(square)
+    and walk.comes_full_circle(square)
+    and walk.marks_made(square) > 0
+}
+
+// `best` makes at least as much as `walk`.
+spec fn is_matched(walk: Walk, square: Square, best: Find?) -> Bool {
+  best is some(find) and find.profit >= walk.marks_made(square)
+}
+
+// `best` makes more than `walk`, or as much with a purse that's no larger.
+spec fn is_outdone(walk: Walk, square: Square, best: Find?) -> Bool {
+  find = best else return false
+  made = walk.marks_made(square)
+  find.profit > made or find.profit == made and find.walk.purse.count <= walk.purse.count
 }
 
 spec fn goes_by(walk: Walk, walker: Changer, coin: Coin, route: [Changer]) -> Bool {
@@ -21,18 +37,23 @@ spec fn goes_by(walk: Walk, walker: Changer, coin: Coin, route: [Changer]) -> Bo
 // has the smallest. Rounding and till limits make profit rise and fall, so every size is tried.
 pub fn best_purse(square: Square, walker: Changer, coin: Coin, route: [Changer]) -> Find? {
   claim if result is some(find) {
-    goes_by(find.walk, walker, coin, route) and find.walk.legal_profit(square) == find.profit
+    goes_by(find.walk, walker, coin, route) and find.is_true_of(square)
   }
 
   claim every other: Walk {
-    if goes_by(other, walker, coin, route) { is_matched(other, square, result) }
+    if goes_by(other, walker, coin, route) and other.is_allowed(square) {
+      is_outdone(other, square, result)
+    }
   }
 
   var best: Find? = none
   for count in 0..square.stall(walker).till.count(coin) + 1 {
+    invariant if best is some(find) { find.walk.purse.count < count }
     invariant every other: Walk {
-      if goes_by(other, walker, coin, route) and other.purse.count < count {
-        is_matched(other, square, best)
+      if goes_by(other, walker, coin, route)
+          and other.is_allowed(square)
+          and other.purse.count < count {
+        is_outdone(other, square, best)
       }
     }
 
@@ -48,14 +69,11 @@ pub fn best_purse(square: Square, walker: Changer, coin: Coin, route: [Changer])
 // The loop that would make the walker the most marks, or none if no loop is profitable.
 pub fn best_loop(square: Square, walker: Changer) -> Find? {
   claim if result is some(find) {
-    find.walk.walker == walker
-      and find.walk.is_loop(square)
-      and find.walk.legal_profit(square) == find.profit
-      and find.profit > 0
+    is_profitable_loop(find.walk, square, walker) and find.is_true_of(square)
   }
 
   claim every other: Walk {
-    if other.walker == walker and other.is_loop(square) { is_matched(other, square, result) }
+    if is_profitable_loop(other, square, walker) { is_matched(other, square, result) }
   }
 
   routes = routes_up_to(walks.max_trades)
@@ -66,9 +84,7 @@ pub fn best_loop(square: Square, walker: Changer) -> Find? {
       invariant every other: Walk {
         is_done = routes[..at].has(other.route)
           or other.route == route and Int(other.purse.coin) < coins_done
-        if other.walker == walker and other.is_loop(square) and is_done {
-          is_matched(other, square, best)
-        }
+        if is_profitable_loop(other, square, walker) and is_done { is_matched(other, square, best) }
       }
 
       if square.destination(coin, route) != coin { continue }
