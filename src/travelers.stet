@@ -11,7 +11,7 @@ pub data Traveler { title: Text, purse: Purse, needs: Coin }
 pub data Offer { route: Route, pays: Purse }
 
 // A route that the traveler could take.
-spec fn Traveler.is_served_by(self, square: Square, route: [Changer]) -> Bool {
+pub spec fn Traveler.is_served_by(self, square: Square, route: [Changer]) -> Bool {
   1 <= route.size <= 3 and square.coin_after(@purse.coin, route) == @needs
 }
 
