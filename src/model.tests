@@ -1,19 +1,20 @@
 // Plays whole days against a slow model of the rules, which shares no logic with the game.
-import random
-import ./closing
+import random { Rng }
+import ./closing { Miss, biggest_miss, winners }
 import ./coins { Coin, Purse }
 import ./deals { Deal }
 import ./games { Game }
-import ./moves { Change, Slot }
+import ./moves { Change, Move, Side, Slot }
 import ./samples { wild_square }
 import ./squares { Changer, Square }
+import ./travelers { Traveler }
 
 const worths = [3, 4, 5, 6, 7]
 
 // Each list has an item for every stall and coin, at `5 * stall + coin`.
-data Model { takes: List<Int>, pays: List<Int>, paid_in: List<Int>, tills: List<Int> }
+pub data Model { takes: List<Int>, pays: List<Int>, paid_in: List<Int>, tills: List<Int> }
 
-fn model_of(square: Square) -> Model {
+pub fn model_of(square: Square) -> Model {
   var model = Model { takes: [], pays: [], paid_in: [], tills: [] }
   for stall in square.stalls {
     for coin, rate in stall.slate {
@@ -25,6 +26,12 @@ fn model_of(square: Square) -> Model {
   }
 
   model
+}
+
+pub fn Model.worth(self, stall: Int) -> Int {
+  var marks = 0
+  for coin, worth in worths { marks += worth * @tills[5 * stall + coin] }
+  marks
 }
 
 // Counts in base 3.
@@ -58,26 +65,50 @@ fn Model.trade(edit self, start_count: Int, start_coin: Int, route: [Int]) -> (I
   (count, coin)
 }
 
+pub fn Model.quote(self, count: Int, coin: Int, route: [Int]) -> (Int, Int) {
+  var trial = copy self
+  trial.trade(count, coin, route)
+}
+
 fn Model.tip(edit self, coin: Int, route: [Int]) {
   shares: List<List<Int>> = [[6], [3, 3], [2, 2, 2], [2, 2, 1, 1]]
   for at, stall in route { @tills[5 * stall + coin] += shares[route.size - 1][at] }
 }
 
-fn Model.after_visit(self, count: Int, coin: Int, needs: Int) -> Model {
-  var best = self, most = 0
+// The route is empty if the traveler moves on.
+fn Model.choose_route(self, count: Int, coin: Int, needs: Int) -> List<Int> {
+  var best = List<Int>(), most = 0
   for route in every_route(3) {
-    var trial = copy self
-    (paid, paid_in) = trial.trade(count, coin, route)
-    trial.tip(coin, route)
+    (paid, paid_in) = @quote(count, coin, route)
     is_acceptable = F64(paid * worths[needs]) >= 0.75 * F64(count * worths[coin])
-    if paid_in == needs and paid > most and is_acceptable { (best, most) = (trial, paid) }
+    if paid_in == needs and paid > most and is_acceptable { (best, most) = (route, paid) }
   }
 
   best
 }
 
+// Returns the traveler's route.
+pub fn Model.visit(edit self, traveler: Traveler) -> List<Int> {
+  (count, coin) = (traveler.purse.count, Int(traveler.purse.coin))
+  route = @choose_route(count, coin, Int(traveler.needs))
+  _ = @trade(count, coin, route)
+  @tip(coin, route)
+  route
+}
+
+pub data Outing { count: Int, coin: Int, route: List<Int> }
+
+pub fn outing_of(purse: Purse, route: [Changer]) -> Outing {
+  Outing { count: purse.count, coin: Int(purse.coin), route: route.map(changer => Int(changer)) }
+}
+
+fn Outing.move(self) -> Move {
+  :walk(Purse(@count, Coin.all[@coin]), @route.map(stall => Changer.all[stall]))
+}
+
 // Returns none if the walk isn't allowed.
-fn Model.after_walk(self, walker: Int, count: Int, coin: Int, route: [Int]) -> Model? {
+fn Model.after_walk(self, walker: Int, outing: Outing) -> Model? {
+  (count, coin, route) = (outing.count, outing.coin, outing.route)
   if route.has(walker) or not (1 <= route.size <= 4) { return none }
   var after = self
   (paid, paid_in) = after.trade(count, coin, route)
@@ -92,55 +123,169 @@ fn Model.after_walk(self, walker: Int, count: Int, coin: Int, route: [Int]) -> M
   after
 }
 
-// Returns 0 for a walk that isn't a loop.
-fn Model.loop_profit(self, count: Int, coin: Int, route: [Int]) -> Int {
-  var trial = copy self
-  (paid, paid_in) = trial.trade(count, coin, route)
-  if paid_in == coin { (paid - count) * worths[coin] } else { 0 }
+// Returns none if the move isn't allowed.
+fn Model.after_move(self, mover: Int, move: Move) -> Model? {
+  var after = self
+  match move {
+    :walk(purse, route) => return @after_walk(mover, outing_of(purse, route))
+    :pass => {}
+    :chalk(changes) => for change in changes {
+      line = 5 * mover + Int(change.slot.handed_in)
+      match change.slot.side {
+        :takes => after.takes[line] = change.tile
+        :pays => after.pays[line] = change.tile
+      }
+    }
+  }
+
+  after
 }
 
-fn Model.best_loop_profit(self, walker: Int) -> Int {
-  var most = 0
+// Returns none for a walk that isn't a loop.
+pub fn Model.loop_profit(self, outing: Outing) -> Int? {
+  (paid, paid_in) = @quote(outing.count, outing.coin, outing.route)
+  if paid_in == outing.coin { (paid - outing.count) * worths[paid_in] } else { none }
+}
+
+pub data Loop { outing: Outing, profit: Int }
+
+fn Model.best_loop(self, walker: Int) -> Loop? {
+  var best: Loop? = none
   for route in every_route(4).filter(route => not route.has(walker)) {
     for coin in 0..5 {
       for count in 1..=@tills[5 * walker + coin] {
-        most = max(most, @loop_profit(count, coin, route))
+        outing = Outing { count, coin, route }
+        profit = @loop_profit(outing) else break
+        if profit > (best?.profit else 0) { best = Loop { outing, profit } }
       }
     }
   }
 
-  most
+  best
 }
 
-test "a day of random moves agrees with the model" (seed: u32) {
-  travelers = copy deals.deal(seed).travelers[..6]
-  var game = Game(Deal { square: wild_square(seed), travelers })
-  var model = model_of(game.square), rng = random.new(Int(seed) + 1), biggest_miss = 0
-  for turn, traveler in travelers {
-    (mover, coin) = (turn % 3, rng.below(5))
-    available = model.best_loop_profit(mover)
-    var made = 0
-    if rng.chance(0.3) {
-      tile = rng.between(1, 9)
-      model.pays[5 * mover + coin] = tile
-      game.play(:chalk([Change { slot: Slot { handed_in: Coin.all[coin], side: :pays }, tile }]))
-    } else {
-      (count, route) = (rng.below(15), List.filled_by(rng.below(6), _ => rng.below(3)))
-      move = moves.Move.walk(Purse(count, Coin.all[coin]), route.map(stall => Changer.all[stall]))
-      if model.after_walk(mover, count, coin, route) is some(after) {
-        made = model.loop_profit(count, coin, route)
-        model = after
-        game.play(move)
-      } else {
-        expect game.play(move) fails _
-        game.play(:pass)
-      }
+// Any move at all, even one that isn't allowed. Chance seldom finds the best loop, so that's
+// offered too, with its own purse or a smaller one.
+fn random_move(edit rng: Rng, mover: Int, best: Loop?) -> Move {
+  match (rng.below(10), best?.outing) {
+    (0, _) => :pass
+    (1..=3, _) => :chalk(List.filled_by(rng.below(3), _ => random_change(edit rng)))
+    (4 | 5, some(outing)) => outing.move()
+    (6, some(outing)) => Outing { ..outing, count: rng.below(outing.count) }.move()
+    else => {
+      stalls = [mover] + List.filled(4, (mover + 1) % 3) + List.filled(4, (mover + 2) % 3)
+      route = List.filled_by(rng.below(6), _ => stalls[rng.below(stalls.size)])
+      Outing { count: rng.below(35), coin: rng.below(5), route }.move()
+    }
+  }
+}
+
+fn random_change(edit rng: Rng) -> Change {
+  slot = Slot { handed_in: Coin.all[rng.below(5)], side: Side.all[rng.below(2)] }
+  Change { slot, tile: rng.between(1, 9) }
+}
+
+// The mover tried each of the `refused` moves first. `looped` is what they made by walking a loop.
+pub data ModelTurn {
+  mover: Int,
+  before: Model,
+  refused: List<Move>,
+  move: Move,
+  looped: Int?,
+  missed: Loop?,
+  after_move: Model,
+  traveler: Traveler,
+  route: List<Int>,
+  after: Model,
+}
+
+fn random_turn(edit rng: Rng, before: Model, mover: Int, traveler: Traveler) -> ModelTurn {
+  best = before.best_loop(mover)
+  var refused = List<Move>()
+  loop {
+    move = random_move(edit rng, mover, best)
+    after_move = before.after_move(mover, move) else {
+      refused.push(move)
+      continue
     }
 
-    if made < available { biggest_miss = max(biggest_miss, available) }
-    model = model.after_visit(traveler.purse.count, Int(traveler.purse.coin), Int(traveler.needs))
-    expect model_of(game.square) == model
+    looped = if move is :walk(purse, path) {
+      before.loop_profit(outing_of(purse, path))
+    } else {
+      none
+    }
+
+    missed = if (looped else 0) < (best?.profit else 0) { best } else { none }
+    var after = after_move
+    route = after.visit(traveler)
+    return ModelTurn {
+      mover,
+      before,
+      refused,
+      move,
+      looped,
+      missed,
+      after_move,
+      traveler,
+      route,
+      after,
+    }
+  }
+}
+
+pub data ModelDay { deal: Deal, turns: List<ModelTurn> }
+
+// Half of the days open as they're dealt, and half with any tiles and small tills.
+pub fn random_day(seed: u32) -> ModelDay {
+  var deal = deals.deal(seed), rng = random.new(Int(seed) + 1), turns = List<ModelTurn>()
+  if rng.chance(0.5) { deal.square = wild_square(seed) }
+  for at, traveler in deal.travelers {
+    before = turns.last()?.after else model_of(deal.square)
+    turns.push(random_turn(edit rng, before, at % 3, traveler))
   }
 
-  expect (closing.biggest_miss(game.turns)?.find.profit else 0) == biggest_miss
+  ModelDay { deal, turns }
+}
+
+// The earliest of the turns that missed the most.
+pub fn ModelDay.worst_turn(self) -> Int? {
+  most = @turns.filter_map(turn => turn.missed?.profit).max()
+  @turns.find_where(turn => turn.missed is some(missed) and missed.profit == most)
+}
+
+pub fn ModelDay.winners(self) -> List<Int> {
+  closed = @turns[@turns.size - 1].after
+  [0, 1, 2].filter(stall => [0, 1, 2].all(rival => closed.worth(rival) <= closed.worth(stall)))
+}
+
+fn expect_same_miss(miss: Miss?, turn: ModelTurn) {
+  expect miss?.find.profit == turn.missed?.profit
+  walk = miss?.find.walk else return
+
+  // Loops may tie, so this needn't be the model's loop, but it has to make as much.
+  outing = outing_of(walk.purse, walk.route)
+  expect Int(walk.walker) == turn.mover and turn.before.after_walk(turn.mover, outing) is not none
+  expect turn.before.loop_profit(outing) == turn.missed?.profit
+}
+
+test "a whole day of random moves agrees with the model" (seed: u32) {
+  day = random_day(seed)
+  var game = Game(day.deal)
+  for at, turn in day.turns {
+    for move in turn.refused { expect game.play(move) fails _ }
+    game.play(turn.move)
+
+    played = game.turns[at]
+    expect Int(played.mover) == turn.mover and model_of(played.after_move) == turn.after_move
+    expect (played.taken?.route else []).map(changer => Int(changer)) == turn.route
+    expect model_of(game.square) == turn.after
+    expect_same_miss(biggest_miss([played]), turn)
+  }
+
+  expect game.is_over() and game.turns.size == 24
+  expect winners(game.square).map(changer => Int(changer)) == day.winners()
+
+  miss = biggest_miss(game.turns)
+  expect miss?.turn == day.worst_turn()
+  if day.worst_turn() is some(at) { expect_same_miss(miss, day.turns[at]) }
 }
