@@ -75,7 +75,7 @@ fn tile_style(app: App, changer: Changer, handed_in: Coin, side: Side) -> Style 
 fn stock_and_percent(stall: Stall, handed_in: Coin) -> Phrase {
   rate = stall.rate(handed_in)
   (stock, percent) = (stall.till.count(rate.paid_in), rate.percent(handed_in))
-  (stock_text, percent_text) = ("{stock}".pad_start(4), "{percent}%".pad_start(5))
+  (stock_text, percent_text) = ("{stock}".pad_start(4), " {percent}%".pad_start(5))
   stock_phrase = if stock == 0 {
     alarming(stock_text)
   } else {

@@ -37,6 +37,11 @@ test "the board shows each slate, each till and the travelers' routes" {
   expect screen.contains("The Midwife trades 13 Doe Mira→ 15 Cod Pia→ 25 Ant")
 }
 
+test "a rate of four digits doesn't run into the count beside it" {
+  var tester = Tester()
+  expect tester.press("c19").contains("[1]Ant→[9]Elk  30 2100%")
+}
+
 test "a rival moves after a pause, or at once when hurried" {
   var tester = Tester()
   expect tester.press("p").contains("Otto squints")
