@@ -9,7 +9,7 @@ import ./samples { wild_square }
 import ./squares { Changer, Square }
 import ./travelers { Traveler }
 
-const worths = [3, 4, 5, 6, 7]
+pub const worths = [3, 4, 5, 6, 7]
 
 // Each list has an item for every stall and coin, at `5 * stall + coin`.
 pub data Model { takes: List<Int>, pays: List<Int>, paid_in: List<Int>, tills: List<Int> }

@@ -1,29 +1,8 @@
-// A Session runs the view with no terminal.
 import random
 import ./deals { Deal, deal }
 import ./games { Game }
 import ./samples { fair_square, post, stock }
-
-const up = "\x1b[A"
-const down = "\x1b[B"
-const right = "\x1b[C"
-const left = "\x1b[D"
-const escape = "\x1b"
-const backspace = "\x7f"
-
-data Tester { app: App, session: ui.Session }
-
-fn Tester.new(title_key: Str = "1") -> Tester {
-  var tester = Tester { app: App(7), session: ui.Session.new((80, 24)) }
-  _ = tester.press(title_key)
-  tester
-}
-
-// Types the keys, and returns the text on the screen.
-fn Tester.press(edit self, keys: Str) -> Text {
-  @session.send_keys(keys, uses_alt: false)
-  @session.render((edit provider) => with ui.View = edit provider { show(edit @app) }).text()
-}
+import ./testers { Tester, backspace, down, escape, left, right, up }
 
 test "the board shows each slate, each till and the travelers' routes" {
   var tester = Tester()

@@ -1,0 +1,171 @@
+// Types the model's days in at the keyboard, and expects the screen to tell what the model says
+// happened. The expected rows are worked out from the model alone.
+import ./games { Game }
+import ./model { Model, ModelDay, ModelTurn, Outing, outing_of, random_day, worths }
+import ./moves { Changes }
+import ./testers { Tester, down, right, up }
+import ./travelers { Traveler }
+
+const names = ["Mira", "Otto", "Pia"]
+const coins = ["Ant", "Bee", "Cod", "Doe", "Elk"]
+const letters = ["a", "b", "c", "d", "e"]
+
+// The screen's rows, with no borders or blank rows, and with one space between words.
+fn rows_of(screen: Str) -> List<Text> {
+  var bare = copy screen
+  for border in ["│", "─", "╭", "╮", "╰", "╯"] { bare = bare.replace(border, " ") }
+  bare.lines().map(row => row.words().list().join(" ")).filter(row => not row.is_empty())
+}
+
+fn signed(marks: Int) -> Text {
+  if marks > 0 { "+{marks}" } else { "{marks}" }
+}
+
+fn rate(model: Model, line: Int) -> Text {
+  "[{model.takes[line]}]{coins[line % 5]}→[{model.pays[line]}]{coins[model.paid_in[line]]}"
+}
+
+fn percent(model: Model, line: Int) -> Int {
+  100 * model.pays[line] * worths[model.paid_in[line]] / (model.takes[line] * worths[line % 5])
+}
+
+fn journey(model: Model, outing: Outing) -> Text {
+  var text = "{outing.count} {coins[outing.coin]}"
+  for at, stall in outing.route {
+    (count, coin) = model.quote(outing.count, outing.coin, outing.route[..at + 1])
+    text.add(" {names[stall]}→ {count} {coins[coin]}")
+  }
+
+  text
+}
+
+fn trip(traveler: Traveler, route: [Int]) -> Outing {
+  Outing { count: traveler.purse.count, coin: Int(traveler.purse.coin), route }
+}
+
+fn slates(model: Model) -> List<Text> {
+  var rows: List<Text> = [
+    [0, 1, 2].map(stall => "{names[stall]} · {model.worth(stall)}").join(" "),
+    "takes pays has rate takes pays has rate takes pays has rate",
+  ]
+
+  for coin in 0..5 {
+    cells = [0, 1, 2].map(stall => {
+      line = 5 * stall + coin
+      "{rate(model, line)} {model.tills[5 * stall + model.paid_in[line]]} {percent(model, line)}%"
+    })
+
+    rows.push(cells.join(" "))
+  }
+
+  rows
+}
+
+// What the next three travelers would do if everyone passed, and what that would make the viewer.
+fn queue(model: Model, coming: [ModelTurn], viewer: Int) -> List<Text> {
+  var rows: List<Text> = ["Travelers: the best route now, and the marks it makes {names[viewer]}"]
+  if coming.is_empty() { rows.push("The road is empty.") }
+  var future = model
+  for at, turn in coming.first_items(3) {
+    (before, traveler) = (future, turn.traveler)
+    route = future.visit(traveler)
+    who = "{if at == 0 { "▸ " } else { "" }}{traveler.title} needs {coins[Int(traveler.needs)]}"
+    excuse = if route.is_empty() { ", but no route pays enough" } else { "" }
+    gain = signed(future.worth(viewer) - before.worth(viewer))
+    rows.push("{who} {journey(before, trip(traveler, route))}{excuse} {gain}")
+  }
+
+  rows
+}
+
+fn board(model: Model, day: ModelDay, at: Int) -> List<Text> {
+  time = if at < 24 { "Round {at / 3 + 1} of 8" } else { "Closing time" }
+  ["{time}, day 7 Worth in marks: Ant 3 Bee 4 Cod 5 Doe 6 Elk 7"]
+    + slates(model)
+    + queue(model, day.turns[at..], at % 3)
+}
+
+fn deed(turn: ModelTurn) -> Text {
+  if turn.move is :walk(purse, route) {
+    verb = if turn.looped is none { "walks" } else { "loops" }
+    gain = turn.after_move.worth(turn.mover) - turn.before.worth(turn.mover)
+    return "{verb} {journey(turn.before, outing_of(purse, route))} {signed(gain)}"
+  }
+
+  after = turn.after_move
+  lines =
+    List.filled_by(15, line => line).filter(line => rate(after, line) != rate(turn.before, line))
+  rates = lines.map(line => "{rate(after, line)} ({percent(after, line)}%)")
+  if rates.is_empty() { "passes" } else { "chalks {rates.join(" and ")}" }
+}
+
+fn news(turn: ModelTurn) -> List<Text> {
+  visit = if turn.route.is_empty() {
+    "scoffs at the rates, and moves on"
+  } else {
+    "trades {journey(turn.after_move, trip(turn.traveler, turn.route))}"
+  }
+
+  ["{names[turn.mover]} {deed(turn)}", "The {turn.traveler.title} {visit}"]
+}
+
+fn chalk_keys(changes: Changes) -> Text {
+  "c"
+    + changes
+      .map(change => {
+        side = if change.slot.side is :pays { right } else { "" }
+        "{letters[Int(change.slot.handed_in)]}{side}{change.tile}"
+      })
+      .join("")
+}
+
+fn walk_keys(model: Model, walker: Int, outing: Outing) -> Text {
+  var keys = "w{letters[outing.coin]}"
+  for trades in 1..=outing.route.size {
+    (_, coin) = model.quote(outing.count, outing.coin, outing.route[..trades])
+    keys.add(letters[coin])
+  }
+
+  emptying = down.repeat(model.tills[5 * walker + outing.coin].ceil_div(5))
+  keys + emptying + up.repeat(outing.count / 5) + right.repeat(outing.count % 5)
+}
+
+// The keys that set up the turn's move, short of Enter. It's none for a pass, and for tiles that
+// change nothing, which a person can't post.
+fn draft_keys(turn: ModelTurn) -> Text? {
+  match turn.move {
+    :walk(purse, route) => walk_keys(turn.before, turn.mover, outing_of(purse, route))
+    :chalk(changes) if turn.after_move != turn.before => chalk_keys(changes)
+    else => none
+  }
+}
+
+// Three people share the keyboard.
+fn open_market(day: ModelDay) -> Tester {
+  var tester = Tester("3")
+  tester.app.game = Game(day.deal)
+  tester
+}
+
+fn play(edit tester: Tester, turn: ModelTurn) -> List<Text> {
+  rows_of(tester.press(draft_keys(turn).map(keys => keys + "\r") else "p"))
+}
+
+// Leaves out the last row, which lists the keys.
+fn expect_rows(shown: [Text], expected: [Text]) {
+  for at, row in expected { expect shown.get(at) == row }
+  expect shown.size == expected.size + 1
+}
+
+test "after every turn, the board and the news tell what happened" (seed: u32) {
+  day = random_day(seed)
+  var tester = open_market(day)
+  for at, turn in day.turns {
+    latest = day.turns[..at + 1].last_items(3).flat_map(told => news(told))
+    prompt = if at < 23 { "Your turn, {names[(at + 1) % 3]}." } else { "The closing bell rings." }
+    expect_rows(
+      play(edit tester, turn),
+      board(turn.after, day, at + 1) + ["In the square"] + latest + [prompt],
+    )
+  }
+}

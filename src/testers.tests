@@ -1,0 +1,25 @@
+// Runs the view with no terminal, for the tests to share.
+import extra/term_ui as ui
+import ./app { App }
+import ./view
+
+pub const up = "\x1b[A"
+pub const down = "\x1b[B"
+pub const right = "\x1b[C"
+pub const left = "\x1b[D"
+pub const escape = "\x1b"
+pub const backspace = "\x7f"
+
+pub data Tester { app: App, session: ui.Session }
+
+pub fn Tester.new(title_key: Str = "1") -> Tester {
+  var tester = Tester { app: App(7), session: ui.Session.new((80, 24)) }
+  _ = tester.press(title_key)
+  tester
+}
+
+// Types the keys, and returns the text on the screen.
+pub fn Tester.press(edit self, keys: Str) -> Text {
+  @session.send_keys(keys, uses_alt: false)
+  @session.render((edit provider) => with ui.View = edit provider { view.show(edit @app) }).text()
+}
