@@ -258,7 +258,7 @@ pub fn ModelDay.winners(self) -> List<Int> {
   [0, 1, 2].filter(stall => [0, 1, 2].all(rival => closed.worth(rival) <= closed.worth(stall)))
 }
 
-fn expect_same_miss(miss: Miss?, turn: ModelTurn) {
+pub fn expect_same_miss(miss: Miss?, turn: ModelTurn) {
   expect miss?.find.profit == turn.missed?.profit
   walk = miss?.find.walk else return
 

@@ -1,7 +1,9 @@
 // Types the model's days in at the keyboard, and expects the screen to tell what the model says
 // happened. The expected rows are worked out from the model alone.
 import ./games { Game }
-import ./model { Model, ModelDay, ModelTurn, Outing, outing_of, random_day, worths }
+import ./model {
+  Model, ModelDay, ModelTurn, Outing, expect_same_miss, outing_of, random_day, worths,
+}
 import ./moves { Changes }
 import ./testers { Tester, down, right, up }
 import ./travelers { Traveler }
@@ -168,4 +170,69 @@ test "after every turn, the board and the news tell what happened" (seed: u32) {
       board(turn.after, day, at + 1) + ["In the square"] + latest + [prompt],
     )
   }
+}
+
+// A row for each trade of the walk.
+fn receipts(model: Model, outing: Outing) -> List<Text> {
+  var rows = List<Text>(), count = outing.count, coin = outing.coin
+  for at, stall in outing.route {
+    line = 5 * stall + coin
+    (paid, paid_in) = model.quote(outing.count, outing.coin, outing.route[..at + 1])
+    owed = count * model.pays[line] / model.takes[line]
+    trade = "{count} {coins[coin]} → {paid} {coins[paid_in]}"
+    warning: Text = if paid == owed { "" } else { " not {owed}: the till runs dry" }
+    rows.push("{names[stall]} {rate(model, line)} {trade}{warning}")
+    (count, coin) = (paid, paid_in)
+  }
+
+  rows
+}
+
+fn counted_tills(day: ModelDay) -> List<Text> {
+  closed = day.turns[23].after
+  var rows: List<Text> = ["The tills are counted", "Ant ×3 Bee ×4 Cod ×5 Doe ×6 Elk ×7 marks today"]
+  for stall in [0, 1, 2].sorted_by(stall => -closed.worth(stall)) {
+    counts = closed.tills[5 * stall..5 * stall + 5].map(count => "{count}").join(" ")
+    worth = closed.worth(stall)
+    rows.push("{names[stall]} {counts} {worth} {signed(worth - 750)}")
+  }
+
+  winners = day.winners().map(stall => names[stall])
+  outcome = if winners.size == 1 { "wins the day" } else { "share the win" }
+  rows + ["{winners.join(" and ")} {outcome}."]
+}
+
+fn missed_loop(turn: ModelTurn, round: Int, outing: Outing) -> List<Text> {
+  (walker, coin) = (names[turn.mover], coins[outing.coin])
+  profit = turn.missed?.profit else panic("this turn missed a loop")
+  var rows: List<Text> = [
+    "In round {round}, {walker} could have set out with {outing.count} {coin}:",
+  ]
+  rows += receipts(turn.before, outing)
+  rows.push("That's {profit / worths[outing.coin]} {coin} for nothing, or +{profit} in marks.")
+  if turn.looped is some(made) {
+    rows.push("The loop that {walker} walked instead made {signed(made)}.")
+  }
+
+  rows
+}
+
+test "the closing screen tells the tills, the winners, and who missed what and when" (seed: u32) {
+  day = random_day(seed)
+  var tester = open_market(day)
+  for turn in day.turns { tester.app.game.play(turn.move) }
+  shown = rows_of(tester.press("\r"))
+
+  var expected = counted_tills(day) + ["The most profitable loop that anyone missed"]
+  if day.worst_turn() is some(at) {
+    // A turn's loops may tie, so the game says which it shows, and the model checks that one.
+    :reckoning(some(miss)) = tester.app.screen else panic("the game found no missed loop")
+    expect_same_miss(miss, day.turns[at])
+    walk = miss.find.walk
+    expected += missed_loop(day.turns[at], at / 3 + 1, outing_of(walk.purse, walk.route))
+  } else {
+    expected.push("Nobody missed a profitable loop today.")
+  }
+
+  expect_rows(shown, expected)
 }
