@@ -35,7 +35,7 @@ pub fn Model.worth(self, stall: Int) -> Int {
 }
 
 // Counts in base 3.
-fn every_route(max_trades: Int) -> List<List<Int>> {
+pub fn every_route(max_trades: Int) -> List<List<Int>> {
   var routes = List<List<Int>>()
   for size in 1..=max_trades {
     for number in 0..3.pow(size) {

@@ -2,10 +2,10 @@
 // happened. The expected rows are worked out from the model alone.
 import ./games { Game }
 import ./model {
-  Model, ModelDay, ModelTurn, Outing, expect_same_miss, outing_of, random_day, worths,
+  Model, ModelDay, ModelTurn, Outing, every_route, expect_same_miss, outing_of, random_day, worths,
 }
 import ./moves { Changes }
-import ./testers { Tester, down, right, up }
+import ./testers { Tester, down, escape, right, up }
 import ./travelers { Traveler }
 
 const names = ["Mira", "Otto", "Pia"]
@@ -186,6 +186,90 @@ fn receipts(model: Model, outing: Outing) -> List<Text> {
   }
 
   rows
+}
+
+fn walk_plan(turn: ModelTurn, outing: Outing) -> List<Text> {
+  coin = coins[outing.coin]
+  gain = turn.after_move.worth(turn.mover) - turn.before.worth(turn.mover)
+  verdict: Text = match turn.looped {
+    none => "Not a loop, so you'd tip 6 {coin}"
+    some(_) if gain > 0 => "A profitable loop"
+    some(_) => "A loop, but it doesn't pay"
+  }
+
+  ["Walk a purse", "Set out with {outing.count} {coin} The arrows change the purse."]
+    + receipts(turn.before, outing)
+    + ["{verdict}: {signed(gain)} in marks", next_trades(turn, outing)]
+}
+
+fn next_trades(turn: ModelTurn, outing: Outing) -> Text {
+  if outing.route.size == 4 { return "That's as far as a walk can go." }
+  (_, in_hand) = turn.before.quote(outing.count, outing.coin, outing.route)
+  var text = "Trade for:"
+  for rival in [0, 1, 2].filter(stall => stall != turn.mover) {
+    coin = turn.before.paid_in[5 * rival + in_hand]
+    text.add(" {letters[coin]} {coins[coin]} at {names[rival]}'s")
+  }
+
+  text
+}
+
+// The traveler's best route through the stall, and how that stands against the one they'd take.
+fn bid(model: Model, traveler: Traveler, taken: [Int], stall: Int) -> Text {
+  (count, coin) = (traveler.purse.count, Int(traveler.purse.coin))
+  routes = every_route(3)
+    .filter(route => route.has(stall) and model.quote(count, coin, route).1 == Int(traveler.needs))
+  best = routes.min_by(route => -model.quote(count, coin, route).0) else return "has none"
+  gap = model.quote(count, coin, taken).0 - model.quote(count, coin, best).0
+  standing: Text = if taken.is_empty() {
+    "too stingy"
+  } else if taken == best {
+    "wins"
+  } else if gap == 0 {
+    "loses a tie"
+  } else {
+    "beaten by {gap}"
+  }
+
+  "{journey(model, trip(traveler, best))} {standing}"
+}
+
+fn chalk_plan(turn: ModelTurn, coming: [ModelTurn]) -> List<Text> {
+  var future = turn.after_move
+  var rows: List<Text> = [
+    "Chalk your slate",
+    "Choose a tile with the arrows or a coin's letter, and type 1 to 9.",
+    "Each traveler's best route through your stall:",
+  ]
+
+  for later in coming.first_items(3) {
+    before = future
+    taken = future.visit(later.traveler)
+    rows.push("{later.traveler.title} {bid(before, later.traveler, taken, turn.mover)}")
+  }
+
+  (old_tiles, new_tiles) = (turn.before.takes + turn.before.pays, future.takes + future.pays)
+  changed = List.filled_by(30, at => at).count(at => old_tiles[at] != new_tiles[at])
+  rows + ["{changed} of 2 tiles changed."]
+}
+
+test "before a move is made, the screen tells what it would do" (seed: u32) {
+  day = random_day(seed)
+  var tester = open_market(day)
+  for at, turn in day.turns {
+    if draft_keys(turn) is some(keys) {
+      expected = if turn.move is :walk(purse, route) {
+        board(turn.before, day, at) + walk_plan(turn, outing_of(purse, route))
+      } else {
+        board(turn.after_move, day, at) + chalk_plan(turn, day.turns[at..])
+      }
+
+      expect_rows(rows_of(tester.press(keys)), expected)
+      _ = tester.press(escape)
+    }
+
+    tester.app.game.play(turn.move)
+  }
 }
 
 fn counted_tills(day: ModelDay) -> List<Text> {
