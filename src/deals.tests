@@ -10,6 +10,17 @@ test "the day opens with no profitable loop" (seed: u64) {
   for changer in Changer.all { expect best_loop(square, changer) is none }
 }
 
+test "every till opens with 30 of each coin, and every rate pays from 85% to 100%" (seed: u64) {
+  for stall in deal(seed).square.stalls {
+    for coin in Coin.all {
+      rate = stall.rate(coin)
+      (taken, paid) = (rate.takes * coin.worth, rate.pays * rate.paid_in.worth)
+      expect 85 * taken <= 100 * paid and paid <= taken
+      expect stall.till.count(coin) == 30
+    }
+  }
+}
+
 test "each stall pays in every coin, and no two stalls make the same trade" (seed: u64) {
   square = deal(seed).square
   for stall in square.stalls {

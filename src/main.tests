@@ -36,3 +36,15 @@ test "it says so if there's no terminal" {
   Terminal.attached = false
   expect main() == 1 and Log.lines.any(line => line.contains("can't use the terminal"))
 }
+
+test "the day that's named is the one dealt" {
+  run_as_written()
+  Env.arguments = ["4321"]
+  Stdin.after(1s, "q")
+  expect main() == 0 and Stdout.out.contains("4321.")
+}
+
+test "a day that's out of range is refused" {
+  Env.arguments = [each("4294967296", "-1", "today")]
+  expect main() == 2
+}

@@ -1,5 +1,6 @@
 // Runs the view with no terminal, for the tests to share.
 import extra/term_ui as ui
+import extra/tui { Frame }
 import ./app { App }
 import ./view
 
@@ -19,7 +20,9 @@ pub fn Tester.new(title_key: Str = "1") -> Tester {
 }
 
 // Types the keys, and returns the text on the screen.
-pub fn Tester.press(edit self, keys: Str) -> Text {
+pub fn Tester.press(edit self, keys: Str) -> Text { @frame_after(keys).text() }
+
+pub fn Tester.frame_after(edit self, keys: Str) -> Frame {
   @session.send_keys(keys, uses_alt: false)
-  @session.render((edit provider) => with ui.View = edit provider { view.show(edit @app) }).text()
+  @session.render((edit provider) => with ui.View = edit provider { view.show(edit @app) })
 }

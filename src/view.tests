@@ -61,6 +61,16 @@ test "a third tile is refused until one is put back" {
   expect tester.press("a{backspace}b34\r").contains("Mira chalks [3]Bee→[4]Ant (100%) ")
 }
 
+test "Backspace puts back only the rate under the cursor" {
+  var tester = Tester()
+  expect tester.press("c1b3{backspace}\r").contains("Mira chalks [1]Ant→[3]Elk (700%)  ")
+}
+
+test "the cursor is on just one tile, of the mover's own slate" {
+  var tester = Tester("3")
+  expect ui.highlighted_text(tester.frame_after("pcb{right}")) == "[4]"  // Otto's [7]Bee→[4]Elk
+}
+
 test "typing the tiles that are already there isn't a move" {
   var tester = Tester()
   expect tester.press("c83\r").contains("0 of 2 tiles changed. Change a tile first.")
@@ -98,6 +108,11 @@ test "a walk may end in another coin, and keeps a purse that was sized by hand" 
   var tester = with_open_loop()
   expect tester.press("wa{down.repeat(4)}c").contains("Not a loop, so you'd tip 6 Ant: -8")
   expect tester.press("\r").contains("Mira walks 10 Ant Otto→ 8 Cod -8")
+}
+
+test "once the best purse is asked for, it follows the route again" {
+  var tester = with_open_loop()
+  expect tester.press("wac{left}fa").contains("A profitable loop: +21")
 }
 
 test "a walk that isn't allowed says why, and can't be started" {
@@ -146,6 +161,34 @@ test "people and the computer share the turns as the title screen said" {
   (key, round) = each(("1", "p  "), ("2", "pp "), ("3", "ppp"), ("h", "p  "))
   var tester = Tester(key)
   expect tester.press(round).contains("Your turn, Mira") and tester.app.game.turns.size == 3
+}
+
+test "each lineup has its own rivals" {
+  (key, otto, pia) = each(
+    ("1", "Otto the wary", "Pia the bold"),
+    ("2", "Otto", "Pia the wary"),
+    ("3", "Otto", "Pia"),
+    ("h", "Otto the wary", "Pia the wary"),
+  )
+  var tester = Tester(key)
+  screen = tester.press("")
+  expect ["Mira", otto, pia].all(name => screen.contains("╭ {name} · 750"))
+}
+
+test "while a rival thinks, the travelers' marks are for the person who moves next" {
+  var tester = Tester("2")
+  expect tester.press("p").contains("the marks it makes Otto")
+  expect tester.press("p").contains("the marks it makes Mira")
+}
+
+test "quitting asks first only while the market is open" {
+  var playing = Tester(), idle = Tester("")
+  opening = playing.press("")
+  expect playing.press("q").contains("Leave the square?")
+  expect playing.press("n") == opening and not playing.session.has_quit()
+
+  _ = idle.press("q")
+  expect idle.session.has_quit()
 }
 
 test "a day has eight rounds, and then another can be played" {
