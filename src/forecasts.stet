@@ -18,8 +18,7 @@ pub fn forecast(square: Square, queue: [Traveler]) -> List<Forecast> {
   claim result.size == queue.size and are_visits(result, square, queue)
 
   var future = square, visits = List<Forecast>()
-  for done, traveler in queue {
-    invariant visits.size == done and are_visits(visits, square, queue)
+  for traveler in queue {
     invariant future == (visits.last()?.after else square)
 
     before = future

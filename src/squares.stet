@@ -163,14 +163,6 @@ spec fn dealt_to(changer: Changer, route: [Changer], dealt: Int) -> Int {
   dealt_to(changer, route, dealt - 1) + share(1, route[(dealt - 1) % route.size], changer)
 }
 
-proof fn dealing_gives_the_shares(changer: Changer, route: [Changer]) {
-  require 1 <= route.size <= 4
-  claim dealt_to(changer, route, 6) == tip_for(changer, route) by {
-    unfold dealt_to(changer, route, 6) 7
-    cases route.size
-  }
-}
-
 // Shares a customer's tip among the trades of their route, by dealing it out a coin at a time.
 pub fn Square.leave_tip(edit self, coin: Coin, route: [Changer]) {
   proved require 1 <= route.size <= 4
@@ -191,7 +183,6 @@ pub fn Square.leave_tip(edit self, coin: Coin, route: [Changer]) {
 
   for dealt in 0..tip {
     invariant @total(coin) == (old self).total(coin) + dealt
-    invariant every other: Coin { other == coin or @total(other) == (old self).total(other) }
     invariant every changer: Changer, each: Coin {
       @stall(changer).till.count(each)
         == (old self).stall(changer).till.count(each)
@@ -201,9 +192,7 @@ pub fn Square.leave_tip(edit self, coin: Coin, route: [Changer]) {
     @stall(route[dealt % route.size]).till.add(Purse(1, coin))
   }
 
-  prove every changer: Changer { dealt_to(changer, route, 6) == tip_for(changer, route) } by {
-    dealing_gives_the_shares(changer, route)
-  }
+  prove every changer: Changer { dealt_to(changer, route, 6) == tip_for(changer, route) }
 }
 
 // The order that settles a tie: the shorter route, and then the one whose stalls come first in the
