@@ -65,7 +65,11 @@ pub fn Game.is_over(self) -> Bool {
   @turns.size >= @travelers.size
 }
 
-pub fn Game.mover(self) -> Changer { Changer.all[@turns.size % Changer.all.size] }
+pub fn Game.mover(self) -> Changer {
+  claim Int(result) == @turns.size % 3
+
+  Changer.all[@turns.size % Changer.all.size]
+}
 
 pub fn Game.round_count(self) -> Int { @travelers.size.ceil_div(Changer.all.size) }
 
