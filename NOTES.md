@@ -23,6 +23,7 @@
 - A route may return to a stall, and finds its till as the earlier trade left it.
 - A tip is paid after the trades, in the coin that the purse began with. Over four trades it's shared 2, 2, 1, 1.
 - A walk is refused if the walker's till can't cover the purse and any tip, or if the purse would come back empty. A walk that makes a loss is allowed.
+- Of purses that make the same along a route, the best is the smallest.
 - Loops are compared by their profit in marks. Of missed loops that tie, the earliest is shown.
 - Tills that tie for the most share the win.
 - Mira always moves first, and is always played by a person. The computer sees only what a player sees.

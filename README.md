@@ -32,12 +32,22 @@ At closing, the game values each till and shows the most profitable loop that an
 To see the risk for yourself, deal day 7, press `1`, and type `c85`. The Drover's route switches from Pia's stall to yours. Press Enter to post the rate, and watch Otto walk a loop through it.
 
 ## What's proved
-- An exchange pays the posted rate rounded down, or all that the till holds if that's less.
-- No turn makes or loses a coin, apart from those that its traveler brings and takes away.
-- No route of up to three trades would have paid a traveler more than the one they took. They move on only if every route would lose over a quarter.
-- A walk changes your till's worth by just the profit that was worked out beforehand. A profitable loop leaves you more of its coin, and no less of any other.
-- A turn changes at most two tiles, all on the mover's slate. No move changes both tiles and tills, and a move that's refused changes nothing.
-- The richest tills win. The missed loop was profitable on the turn when it was missed, and no other missed loop would have made more, by any route or with any purse.
+- An exchange pays the posted rate rounded down, or all that the till holds if that's less. A route pays what its exchanges pay one after another, and each finds its till as the earlier ones left it.
+- No turn makes or loses a coin, apart from those that its traveler brings and takes away. A visit or a walk changes each stall's till by just the trades made there and its share of any tip. A walker's till pays the purse and any tip, and gets what comes home.
+- A traveler takes the route of up to three trades that pays the most. A tie goes to the shortest, and then by the order of play. They move on just when every route would lose over a quarter.
+- New tiles and passes are always accepted. A walk is accepted just when it makes one to four trades at rivals' stalls, the walker's till covers the purse and any tip, and the purse doesn't come back empty. A move that's refused changes nothing.
+- The tiles that were chosen are the ones posted: at most two, all on the mover's slate. A pass changes nothing, and no move changes both tiles and tills.
+- A walk changes your till's worth by just the profit that was worked out beforehand. A profitable loop leaves you more of its coin, and no less of any other. A route's best purse makes the most of any that's allowed.
+- Changers and travelers come in order, and the game's record of its turns accounts for every change in the square.
+- A forecast visit goes by the same rules as a real one, and the route worked out for a traveler through your stall is the best that calls there.
+- The richest tills win. The missed loop was one that the mover could have walked at a profit on that turn, and they walked no loop as good. No other missed loop would have made more, by any route or with any purse, and none on an earlier turn as much.
+
+The proofs stop at the rules, and cover no key and nothing that's drawn. They're about calls that return, so they don't rule out a panic. They take as given the simple lookups of a stall, a rate and a till's count.
 
 ## What's only tested
-Examples, and random turns that are compared with a separate model of the rules, check what the proofs take as given: how exchanges chain along a route, which walks are allowed, how tips are shared, which route wins a tie, that the chosen tiles are the ones posted, and whether a loop counts as taken. The deal, the computer's play, the keys and all that's drawn on the screen are only tested too. Overflow and indexes are checked at run time.
+- **What the screen reports.** Random days of 24 turns are played on a separate model of the rules, and compared with the game turn by turn. The screen is compared with the model too, row by row: the slates, the travelers, the news, the preview of a move and the closing screen.
+- **The rest of the interface,** by examples: the keys, the lineups, the rivals' pauses, and the reason that's given for refusing a walk. Of colors and styles, only the cursor is tested.
+- **The deal and the computer's play,** including that a day opens with no profitable loop, and that a rival's move is always allowed.
+
+## What's checked at run time
+Overflow and indexes, that a tile is from 1 to 9, that a move lists at most two changes, and that nobody moves after closing.
