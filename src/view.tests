@@ -238,3 +238,9 @@ test "the last day's number fits in the heading, and day 0 follows it" {
   tester.app = App(4_294_967_295)
   expect tester.press("1").lines()[0].ends_with("Elk 7") and tester.app.next_day().seed == 0
 }
+
+test "a day's number of ten digits doesn't run into the words beside it" {
+  var tester = Tester()
+  tester.app = App(1_799_377_103)
+  expect tester.press("1").contains("day 1799377103 Worth in marks:")
+}
