@@ -233,7 +233,8 @@ fn random_turn(edit rng: Rng, before: Model, mover: Int, traveler: Traveler) -> 
   }
 }
 
-pub data ModelDay { deal: Deal, turns: List<ModelTurn> }
+// `number` is only for the heading. It isn't the seed, since generated seeds tend to be short.
+pub data ModelDay { number: u32, deal: Deal, turns: List<ModelTurn> }
 
 // Half of the days open as they're dealt, and half with any tiles and small tills.
 pub fn random_day(seed: u32) -> ModelDay {
@@ -244,7 +245,7 @@ pub fn random_day(seed: u32) -> ModelDay {
     turns.push(random_turn(edit rng, before, at % 3, traveler))
   }
 
-  ModelDay { deal, turns }
+  ModelDay { number: u32(rng.below(1 << 32)), deal, turns }
 }
 
 // The earliest of the turns that missed the most.

@@ -82,7 +82,7 @@ fn queue(model: Model, coming: [ModelTurn], viewer: Int) -> List<Text> {
 
 fn board(model: Model, day: ModelDay, at: Int) -> List<Text> {
   time = if at < 24 { "Round {at / 3 + 1} of 8" } else { "Closing time" }
-  ["{time}, day 7 Worth in marks: Ant 3 Bee 4 Cod 5 Doe 6 Elk 7"]
+  ["{time}, day {day.number} Worth in marks: Ant 3 Bee 4 Cod 5 Doe 6 Elk 7"]
     + slates(model)
     + queue(model, day.turns[at..], at % 3)
 }
@@ -145,7 +145,7 @@ fn draft_keys(turn: ModelTurn) -> Text? {
 // Three people share the keyboard.
 fn open_market(day: ModelDay) -> Tester {
   var tester = Tester("3")
-  tester.app.game = Game(day.deal)
+  (tester.app.seed, tester.app.game) = (day.number, Game(day.deal))
   tester
 }
 
