@@ -18,11 +18,11 @@ pub fn heading(app: App) {
     "Round {round_of(game.turns.size)} of {game.round_count()}"
   }
 
-  worths = Coin.all.flat_map(coin => plain("  ") + coin_name(coin) + plain(" {coin.worth}"))
+  worths = Coin.all.map(coin => coin_name(coin) + plain(" {coin.worth}")).join(plain("  "))
   ui.row(padding: (1, 0), () => {
     line(bold(time) + faint(", day {app.seed}"))
     ui.spacer()
-    line(faint("Worth in marks:") + worths)
+    line(faint("Worth in marks: ") + worths)
   })
 }
 
