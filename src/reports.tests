@@ -5,7 +5,7 @@ import ./model {
   Model, ModelDay, ModelTurn, Outing, every_route, expect_same_miss, outing_of, random_day, worths,
 }
 import ./moves { Changes }
-import ./testers { Tester, down, escape, right, up }
+import ./testers { Tester, escape, purse_keys, right }
 import ./travelers { Traveler }
 
 const names = ["Mira", "Otto", "Pia"]
@@ -128,8 +128,7 @@ fn walk_keys(model: Model, walker: Int, outing: Outing) -> Text {
     keys.add(letters[coin])
   }
 
-  emptying = down.repeat(model.tills[5 * walker + outing.coin].ceil_div(5))
-  keys + emptying + up.repeat(outing.count / 5) + right.repeat(outing.count % 5)
+  keys + purse_keys(outing.count, model.tills[5 * walker + outing.coin])
 }
 
 // The keys that set up the turn's move, short of Enter. It's none for a pass, and for tiles that

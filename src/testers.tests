@@ -26,3 +26,8 @@ pub fn Tester.frame_after(edit self, keys: Str) -> Frame {
   @session.send_keys(keys, uses_alt: false)
   @session.render((edit provider) => with ui.View = edit provider { view.show(edit @app) })
 }
+
+// The arrows that set a purse to `count`, from any size up to `most`.
+pub fn purse_keys(count: Int, most: Int) -> Text {
+  down.repeat(most.ceil_div(5)) + up.repeat(count / 5) + right.repeat(count % 5)
+}

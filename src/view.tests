@@ -2,7 +2,7 @@ import random
 import ./deals { Deal, deal }
 import ./games { Game }
 import ./samples { fair_square, post, stock }
-import ./testers { Tester, backspace, down, escape, left, right, up }
+import ./testers { Tester, backspace, down, escape, left, purse_keys, right, up }
 
 test "the board shows each slate, each till and the travelers' routes" {
   var tester = Tester()
@@ -243,4 +243,19 @@ test "a day's number of ten digits doesn't run into the words beside it" {
   var tester = Tester()
   tester.app = App(1_799_377_103)
   expect tester.press("1").contains("day 1799377103 Worth in marks:")
+}
+
+test "the news tells all of a long walk with large purses" {
+  var tester = Tester("3")
+  rounds: List<Text> = [
+    "pcd55\rp",
+    "pca55\rwdc{purse_keys(42, 200)}\r",
+    "ppwec{purse_keys(22, 200)}\r",
+    "ppp",
+    "pcc22\rp",
+    "ppp",
+    "ppp",
+    "wdabec{purse_keys(102, 200)}\r",
+  ]
+  expect tester.press(rounds.join("")).contains(" Cod -573 ")
 }
