@@ -5,19 +5,12 @@ import ./model {
   Model, ModelDay, ModelTurn, Outing, every_route, expect_same_miss, outing_of, random_day, worths,
 }
 import ./moves { Changes }
-import ./testers { Tester, escape, purse_keys, right }
+import ./testers { Tester, escape, purse_keys, right, rows_of }
 import ./travelers { Traveler }
 
 const names = ["Mira", "Otto", "Pia"]
 const coins = ["Ant", "Bee", "Cod", "Doe", "Elk"]
 const letters = ["a", "b", "c", "d", "e"]
-
-// The screen's rows, with no borders or blank rows, and with one space between words.
-fn rows_of(screen: Str) -> List<Text> {
-  var bare = copy screen
-  for border in ["│", "─", "╭", "╮", "╰", "╯"] { bare = bare.replace(border, " ") }
-  bare.lines().map(row => row.words().list().join(" ")).filter(row => not row.is_empty())
-}
 
 fn signed(marks: Int) -> Text {
   if marks > 0 { "+{marks}" } else { "{marks}" }

@@ -31,3 +31,10 @@ pub fn Tester.frame_after(edit self, keys: Str) -> Frame {
 pub fn purse_keys(count: Int, most: Int) -> Text {
   down.repeat(most.ceil_div(5)) + up.repeat(count / 5) + right.repeat(count % 5)
 }
+
+// The screen's rows, with no borders or blank rows, and with one space between words.
+pub fn rows_of(screen: Str) -> List<Text> {
+  var bare = copy screen
+  for border in ["│", "─", "╭", "╮", "╰", "╯"] { bare = bare.replace(border, " ") }
+  bare.lines().map(row => row.words().list().join(" ")).filter(row => not row.is_empty())
+}

@@ -1,0 +1,65 @@
+// Plays with the longest numbers that a day can have, and expects the narrowest terminal to show
+// the same words as a wide one. So nothing is cut off, and nothing runs together.
+import random { Rng }
+import ./coins { Coin }
+import ./deals { Deal, deal }
+import ./games { Game }
+import ./samples { post, stock }
+import ./squares { Changer }
+import ./testers { Tester, escape, purse_keys, rows_of }
+
+// A day of one round, with three digits in every count. No count has four, since the square opens
+// with 90 of a coin, and 24 travelers bring at most 20 each.
+fn rich_deal(edit rng: Rng, seed: u32) -> Deal {
+  var rich = deal(seed)
+  rich.travelers.truncate(3)
+  for changer in Changer.all {
+    for coin in Coin.all {
+      post(edit rich.square, changer, coin, rng.between(1, 9), rng.between(1, 9))
+      stock(edit rich.square, changer, rng.between(100, 300), coin)
+    }
+  }
+
+  rich
+}
+
+fn press_and_compare(edit tester: Tester, keys: Str) {
+  narrow = rows_of(tester.press(keys))
+  tester.session.resize((120, 24))
+  expect narrow == rows_of(tester.press(""))
+  tester.session.resize((80, 24))
+}
+
+fn try_a_rate(edit tester: Tester, edit rng: Rng) {
+  coin = Coin.all[rng.below(5)]
+  press_and_compare(edit tester, "c{coin.letter}{rng.between(1, 9)}{rng.between(1, 9)}")
+  _ = tester.press(escape)
+}
+
+// It's still the walker's turn afterward if the walk isn't allowed.
+fn try_a_long_walk(edit tester: Tester, edit rng: Rng) {
+  (square, walker) = (tester.app.game.square, tester.app.game.mover())
+  var coin = Coin.all[rng.below(5)], keys = "{coin.letter}"
+  most = square.stall(walker).till.count(coin)
+  rivals = Changer.all.filter(changer => changer != walker)
+  for _ in 0..4 {
+    coin = square.stall(rivals[rng.below(2)]).rate(coin).paid_in
+    keys.push_char(coin.letter)
+  }
+
+  press_and_compare(edit tester, "w")
+  press_and_compare(edit tester, keys + purse_keys(rng.between(0, most), most))
+  press_and_compare(edit tester, "\r{escape}")
+}
+
+test "80 columns show all that 120 do" (seed: u32) {
+  var tester = Tester("3"), rng = random.new(seed)
+  (tester.app.seed, tester.app.game) = (u32.max_value(), Game(rich_deal(edit rng, seed)))
+  while not tester.app.game.is_over() {
+    try_a_rate(edit tester, edit rng)
+    try_a_long_walk(edit tester, edit rng)
+  }
+
+  press_and_compare(edit tester, "\r")
+  expect tester.app.screen is :reckoning(_)
+}
