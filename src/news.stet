@@ -9,10 +9,10 @@ import ./walks { Walk }
 
 // Shows as many of the latest turns as there's room for.
 pub fn show(turns: [Turn]) {
-  ui.with_size((_, rows) => {
+  ui.with_size((columns, rows) => {
     if turns.is_empty() { line(faint("The bell rings, and the market is open.")) }
     for turn in turns.last_items(rows / 2) {
-      line(bold(turn.mover.title) + deed(turn))
+      line(phrases.squeezed(bold(turn.mover.title) + deed(turn), columns))
       line(visit(turn))
     }
   })

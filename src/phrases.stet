@@ -68,6 +68,12 @@ pub fn journey(square: Square, purse: Purse, route: [Changer]) -> Phrase {
   phrase
 }
 
+// Drops the space after each arrow of a journey, if the phrase wouldn't fit otherwise.
+pub fn squeezed(take phrase: Phrase, columns: Size) -> Phrase {
+  if phrase.sum(run => run.text.char_count()) <= columns { return phrase }
+  phrase.map(run => Run { ..run, text: run.text.replace("→ ", "→") })
+}
+
 // One row of a table of trades.
 pub fn receipt(trade: Trade) -> Phrase {
   owed = trade.rate.owed_for(trade.handed_in.count)

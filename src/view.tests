@@ -1,4 +1,5 @@
 import random
+import ./coins { Coin }
 import ./deals { Deal, deal }
 import ./games { Game }
 import ./samples { fair_square, post, stock }
@@ -258,4 +259,13 @@ test "the news tells all of a long walk with large purses" {
     "wdabec{purse_keys(102, 200)}\r",
   ]
   expect tester.press(rounds.join("")).contains(" Cod -573 ")
+}
+
+test "the widest news that there can be fits" {
+  var tester = Tester(), square = fair_square()
+  stock(edit square, :mira, 400, :elk)
+  for coin in Coin.all { stock(edit square, :otto, 200, coin) }
+  tester.app.game = Game(Deal { ..deal(7), square })
+  expect tester.press("wedbac{purse_keys(300, 400)}\r")
+    .contains("Mira walks 300 Elk Otto→200 Doe Otto→200 Bee Otto→200 Ant Otto→120 Cod -1542")
 }

@@ -23,10 +23,13 @@ fn rich_deal(edit rng: Rng, seed: u32) -> Deal {
   rich
 }
 
+// An arrow keeps two words apart, with or without a space after it.
+fn words_by_row(screen: Str) -> List<Text> { rows_of(screen.replace("→", "→ ")) }
+
 fn press_and_compare(edit tester: Tester, keys: Str) {
-  narrow = rows_of(tester.press(keys))
+  narrow = words_by_row(tester.press(keys))
   tester.session.resize((120, 24))
-  expect narrow == rows_of(tester.press(""))
+  expect narrow == words_by_row(tester.press(""))
   tester.session.resize((80, 24))
 }
 
