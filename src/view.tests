@@ -135,6 +135,13 @@ test "Backspace takes back a trade, and then the purse" {
   expect tester.press("{backspace}{backspace}").contains("Which coin")
 }
 
+test "taking back a walk's first trade puts the purse back too" {
+  var tester = Tester()
+  expect tester.press("wa").contains("Set out with 30 Ant")
+  expect tester.press("b").contains("Set out with 3 Ant")
+  expect tester.press(backspace).contains("Set out with 30 Ant")
+}
+
 test "after the last traveler, the tills are valued and the missed loop is shown" {
   var tester = with_open_loop()
   tester.app.game = Game(Deal { square: tester.app.game.square, travelers: deal(7).travelers[..1] })
