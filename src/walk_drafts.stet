@@ -8,8 +8,7 @@ import ./walks { Walk }
 pub type WalkDraft { pub readonly walk: Walk, is_sized_by_hand: Bool = false }
 
 pub fn WalkDraft.new(square: Square, walker: Changer, coin: Coin) -> WalkDraft {
-  purse = Purse(square.stall(walker).till.count(coin), coin)
-  WalkDraft { walk: Walk { walker, purse, route: [] } }
+  WalkDraft { walk: Walk { walker, purse: fitted_purse(square, walker, coin, []), route: [] } }
 }
 
 // The trades that could come next, as a rival and the coin that their stall would pay.
@@ -38,9 +37,14 @@ pub fn WalkDraft.undo_trade(edit self, square: Square) -> Bool {
 
 pub fn WalkDraft.fit_purse(edit self, square: Square) {
   @is_sized_by_hand = false
-  if best_purse(square, @walk.walker, @walk.purse.coin, @walk.route) is some(find) {
-    @walk = find.walk
-  }
+  @walk.purse = fitted_purse(square, @walk.walker, @walk.purse.coin, @walk.route)
+}
+
+// A route on which no purse is allowed keeps the purse that it had before its last trade.
+fn fitted_purse(square: Square, walker: Changer, coin: Coin, route: [Changer]) -> Purse {
+  if route.is_empty() { return Purse(square.stall(walker).till.count(coin), coin) }
+  best_purse(square, walker, coin, route)?.walk.purse
+    else fitted_purse(square, walker, coin, route[..route.size - 1])
 }
 
 // The purse stops at empty, and at all that the till holds.
