@@ -10,6 +10,7 @@ pub const right = "\x1b[C"
 pub const left = "\x1b[D"
 pub const escape = "\x1b"
 pub const backspace = "\x7f"
+pub const ctrl_h = "\x08"
 
 pub data Tester { app: App, session: ui.Session }
 

@@ -3,7 +3,7 @@ import ./coins { Coin }
 import ./deals { Deal, deal }
 import ./games { Game }
 import ./samples { fair_square, post, stock }
-import ./testers { Tester, backspace, down, escape, left, purse_keys, right, up }
+import ./testers { Tester, backspace, ctrl_h, down, escape, left, purse_keys, right, up }
 
 test "the board shows each slate, each till and the travelers' routes" {
   var tester = Tester()
@@ -140,6 +140,11 @@ test "taking back a walk's first trade puts the purse back too" {
   expect tester.press("wa").contains("Set out with 30 Ant")
   expect tester.press("b").contains("Set out with 3 Ant")
   expect tester.press(backspace).contains("Set out with 30 Ant")
+}
+
+test "Backspace works on a terminal that sends it as Ctrl-H" {
+  var tester = Tester()
+  expect tester.press("c5{ctrl_h}").contains("0 of 2 tiles changed")
 }
 
 test "after the last traveler, the tills are valued and the missed loop is shown" {
