@@ -147,6 +147,19 @@ test "Backspace works on a terminal that sends it as Ctrl-H" {
   expect tester.press("c5{ctrl_h}").contains("0 of 2 tiles changed")
 }
 
+test "both codes for Backspace do the same, on any screen" (seed: u16) {
+  var with_delete = Tester("3"), with_ctrl_h = Tester("3"), rng = random.new(seed)
+  for _ in 0..40 {
+    events = with_delete.session.active_events().filter(event => event is not :key(:char('y'), _))
+    event = events[rng.below(events.size)]
+    with_delete.session.send_event(event)
+    with_ctrl_h.session.send_event(event)
+
+    presses = rng.below(2)
+    expect with_delete.press(backspace.repeat(presses)) == with_ctrl_h.press(ctrl_h.repeat(presses))
+  }
+}
+
 test "after the last traveler, the tills are valued and the missed loop is shown" {
   var tester = with_open_loop()
   tester.app.game = Game(Deal { square: tester.app.game.square, travelers: deal(7).travelers[..1] })
