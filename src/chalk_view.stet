@@ -4,6 +4,7 @@ import ./app { App }
 import ./chalk_drafts { ChalkDraft }
 import ./coins { Coin }
 import ./forecasts { Forecast }
+import ./keys { is_backspace_pressed }
 import ./moves { Slot, max_changes }
 import ./phrases { Phrase, alarming, bold, faint, journey, line, plain }
 import ./squares { Changer }
@@ -51,7 +52,7 @@ fn handle_keys(edit app: App, shown: ChalkDraft) {
   }
 
   if ui.is_pressed(:enter, help: "post") { app.post(draft) }
-  if ui.is_pressed(:backspace, help: "undo this rate") { draft.restore_rate() }
+  if is_backspace_pressed("undo this rate") { draft.restore_rate() }
   if ui.is_pressed(:escape, help: "cancel") { app.enter(:choosing) }
   if draft != shown { app.enter(:chalking(draft)) }
 }

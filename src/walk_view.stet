@@ -2,6 +2,7 @@
 import extra/term_ui as ui
 import ./app { App }
 import ./coins { Coin, Purse }
+import ./keys { is_backspace_pressed }
 import ./phrases { Phrase, alarming, amount, bold, coin_name, faint, gain, line, plain }
 import ./squares { Square }
 import ./walk_drafts { WalkDraft }
@@ -45,9 +46,7 @@ pub fn plan(edit app: App, shown: WalkDraft) {
   }
 
   if ui.is_pressed(:char('f'), help: "best purse") { draft.fit_purse(square) }
-  if ui.is_pressed(:backspace, help: "undo") and not draft.undo_trade(square) {
-    app.enter(:packing)
-  }
+  if is_backspace_pressed("undo") and not draft.undo_trade(square) { app.enter(:packing) }
 
   if ui.is_pressed(:escape, help: "cancel") { app.enter(:choosing) }
   if draft != shown { app.enter(:walking(draft)) }
