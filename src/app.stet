@@ -70,11 +70,7 @@ pub fn App.coming_visits(self) -> List<Forecast> { forecast(@shown_square(), @ga
 pub fn App.enter(edit self, take mode: Mode) { (@mode, @notice) = (mode, "") }
 
 pub fn App.play(edit self, move: Move) {
-  @game.play(move) catch problem {
-    @notice = problem.message
-    return
-  }
-
+  @game.play(move) catch _ { panic("only a move that's allowed is offered or chosen") }
   @enter(:choosing)
 }
 
