@@ -12,6 +12,9 @@ pub fn winners(square: Square) -> List<Changer> {
     }
   }
 
+  // The closing screen counts them, to say whether the win is shared.
+  claim every changer in result { result.count(each => each == changer) == 1 }
+
   most = max(square.worth(:mira), max(square.worth(:otto), square.worth(:pia)))
   Changer.all.filter(changer => square.worth(changer) == most)
 }

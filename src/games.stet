@@ -77,7 +77,12 @@ pub fn Game.round_count(self) -> Int { @travelers.size.ceil_div(Changer.all.size
 pub fn round_of(turn: Size) -> Int { turn / Changer.all.size + 1 }
 
 // The travelers that everyone can see coming. The first one trades at the end of this turn.
-pub fn Game.queue(self) -> [Traveler] { @travelers[@turns.size..].first_items(visible_travelers) }
+pub fn Game.queue(self) -> [Traveler] {
+  claim result.size == min(3, @travelers.size - @turns.size)
+  claim every at, traveler in result { traveler == @travelers[@turns.size + at] }
+
+  @travelers[@turns.size..].first_items(visible_travelers)
+}
 
 // Makes the mover's move, and then lets the next traveler trade.
 pub fn Game.play(edit self, move: Move) {

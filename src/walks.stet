@@ -80,6 +80,17 @@ pub fn Walk.profit(self, square: Square) -> Int {
 pub fn Walk.problem(self, square: Square) -> Problem? {
   claim (result is none) == @is_allowed(square)
 
+  // The reason that's given is true.
+  claim if result is some(problem) {
+    match problem {
+      :no_trades => @route.is_empty()
+      :too_long => @route.size > 4
+      :own_stall => @route.has(@walker)
+      :cannot_afford => @cost(square) > square.stall(@walker).till.count(@purse.coin)
+      :comes_back_empty => square.count_after(@purse, @route) == 0
+    }
+  }
+
   if @route.is_empty() { return :no_trades }
   if @route.size > max_trades { return :too_long }
   if @route.has(@walker) { return :own_stall }
