@@ -4,6 +4,7 @@ import ./games { Game }
 import ./samples { fair_square, post, wild_square }
 
 const pilgrim = Traveler { title: "Pilgrim", purse: Purse(12, :ant), needs: :cod }
+const poet = Traveler { title: "Poet", purse: Purse(6, :elk), needs: :doe }
 
 // A changer with no temper always passes.
 fn play_day(seed: u64, tempers: [Temper?]) -> Game {
@@ -32,8 +33,24 @@ test "a rival outbids another stall for the next traveler" {
 test "a wary rival closes a loop that a bold one leaves open" {
   var square = fair_square()
   post(edit square, :otto, :bee, 1, 3)
-  queue = List.filled(3, Traveler { title: "Poet", purse: Purse(6, :elk), needs: :doe })
+  queue = List.filled(3, poet)
   expect best_loop(after(choose_move(square, queue, :otto, :wary), square, :otto), :pia) is none
+}
+
+test "a wary rival fears just the changers who have a turn left" {
+  var square = fair_square()
+  post(edit square, :otto, :bee, 1, 3)
+  risks = [1, 2, 3].map(turns_left => risk(square, List.filled(turns_left, poet), :otto))
+  expect risks[0] == 0 and 0 < risks[1] < risks[2]
+}
+
+test "only a wary rival looks at walks of four trades" {
+  var square = fair_square()
+  post(edit square, :otto, :bee, 1, 3)
+  (temper, longest) = each((Temper.bold, 3), (Temper.wary, 4))
+  sizes = walk_options(square, :pia, temper)
+    .map(move => if move is :walk(_, route) { route.size } else { 0 })
+  expect sizes.max() == longest
 }
 
 test "a rival's move is allowed, on any square" (seed: u32, mover: Changer, temper: Temper) {
