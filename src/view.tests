@@ -1,4 +1,5 @@
 import random
+import extra/tui { Color, Run }
 import ./coins { Coin }
 import ./deals { Deal, deal }
 import ./games { Game }
@@ -20,6 +21,25 @@ test "the board shows each slate, each till and the travelers' routes" {
 test "a rate of four digits doesn't run into the count beside it" {
   var tester = Tester()
   expect tester.press("c19").contains("[1]Ant→[9]Elk  30 2100%")
+}
+
+fn red_words(rows: [List<Run>]) -> List<Text> {
+  runs = rows.flat_map(row => row.filter(run => run.style.color == :red))
+  runs.map(run => copy run.text.trim())
+}
+
+test "just the empty tills and the rates over 100% are red" {
+  var tester = with_open_loop()
+  slates = tester.frame_after("").runs()[1..9]
+  expect red_words(slates) == ["133%", "0"]
+}
+
+test "the mover's slate has the bright border" {
+  var tester = Tester("3")
+  passes = each(0..3)
+  top_border = tester.frame_after("p".repeat(passes)).runs()[1]
+  corners = top_border.flat_map(run => List.filled(run.text.count("╭"), run.style))
+  expect corners.map(style => style.color == :cyan) == List.filled_by(3, at => at == passes)
 }
 
 test "a rival moves after a pause, or at once when hurried" {
