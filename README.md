@@ -20,7 +20,7 @@ A stall takes the whole purse, rounds down, and never pays more than its till ho
 | Key | Move | Then |
 |-|-|-|
 | `c` | Change one or two tiles | Choose a tile with the arrows or `a` to `e`, type `1` to `9`, and press Enter. |
-| `w` | Walk a purse through up to four trades at your rivals' stalls | Type the coins in order, as in `aca` for Ant, Cod, Ant, and press Enter. The purse starts at its best size, and the arrows change it. |
+| `w` | Walk a purse through up to four trades at your rivals' stalls | Type the coins in order, as in `aca` for Ant, Cod, Ant, and press Enter. The purse starts at its best size, the arrows change it, and `f` restores it. |
 | `p` | Pass | |
 
 Backspace undoes, Escape cancels, Space hurries a rival, `?` shows the rules and `q` quits.
@@ -35,19 +35,19 @@ To see the risk for yourself, deal day 7, press `1`, and type `c85`. The Drover'
 - An exchange pays the posted rate rounded down, or all that the till holds if that's less. A route pays what its exchanges pay one after another, and each finds its till as the earlier ones left it.
 - No turn makes or loses a coin, apart from those that its traveler brings and takes away. A visit or a walk changes each stall's till by just the trades made there and its share of any tip. A walker's till pays the purse and any tip, and gets what comes home.
 - A traveler takes the route of up to three trades that pays the most. A tie goes to the shortest, and then by the order of play. They move on just when every route would lose over a quarter.
-- New tiles and passes are always accepted. A walk is accepted just when it makes one to four trades at rivals' stalls, the walker's till covers the purse and any tip, and the purse doesn't come back empty. A move that's refused changes nothing.
+- New tiles and passes are always accepted. A walk is accepted just when it makes one to four trades at rivals' stalls, the walker's till covers the purse and any tip, and the purse doesn't come back empty. A move that's refused changes nothing, and the reason that's worked out for refusing a walk is true.
 - The tiles that were chosen are the ones posted: at most two, all on the mover's slate. A pass changes nothing, and no move changes both tiles and tills.
 - A walk changes your till's worth by just the profit that was worked out beforehand. A profitable loop leaves you more of its coin, and no less of any other. A route's best purse makes the most of any that's allowed.
-- Changers and travelers come in order, and the game's record of its turns accounts for every change in the square.
+- Changers and travelers come in order, the queue holds the next three travelers or all that are left, and the game's record of its turns accounts for every change in the square.
 - A forecast visit goes by the same rules as a real one, and the route worked out for a traveler through your stall is the best that calls there.
-- The richest tills win. The missed loop was one that the mover could have walked at a profit on that turn, and they walked no loop as good. No other missed loop would have made more, by any route or with any purse, and none on an earlier turn as much.
+- The richest tills win. The missed loop was one that the mover could have walked at a profit on that turn, and they walked no loop as good. No other missed loop would have made more, by any route or purse that's allowed, and none on an earlier turn as much.
 
 The proofs stop at the rules, and cover no key and nothing that's drawn. They're about calls that return, so they don't rule out a panic. They take as given the simple lookups of a stall, a rate and a till's count.
 
 ## What's only tested
-- **What the screen reports.** Random days of 24 turns are played on a separate model of the rules, and compared with the game turn by turn. The screen is compared with the model too, row by row: the slates, the travelers, the news, the preview of a move and the closing screen.
-- **The rest of the interface,** by examples: the keys, the lineups, the rivals' pauses, and the reason that's given for refusing a walk. Of colors and styles, only the cursor is tested.
+- **What the screen reports.** Random days of 24 turns are played on a separate model of the rules, and compared with the game turn by turn. The screen is compared with the model too, row by row: the slates, the travelers, the news, the preview of a move and the closing screen. Rounds with the longest possible numbers check that 80 columns cut nothing off.
+- **The rest of the interface,** by examples: the keys, the lineups, the rivals' pauses, and which reason is given when a walk is refused for several. Undoing a trade is also tested on random squares. Of colors and styles, only the cursor, the mover's border and the slates' red warnings are tested.
 - **The deal and the computer's play,** including that a day opens with no profitable loop, and that a rival's move is always allowed.
 
 ## What's checked at run time
-Overflow and indexes, that a tile is from 1 to 9, that a move lists at most two changes, and that nobody moves after closing.
+Overflow and indexes, that the keys and the rivals play only moves that are allowed, and that nobody moves after closing.
