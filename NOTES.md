@@ -1,12 +1,7 @@
 # Notes
 
 ## Open questions
-- May a traveler refuse to trade? The spec says only that they take the best route. Here one moves on rather than lose over a quarter, as about one in twenty does when the computer plays. If they always traded, the only stall with a coin in stock could take a whole purse for nothing.
-- Does "change two tiles" mean exactly two? Here a changer may change one or two, or pass, since a new rate often keeps one of its tiles.
-- How short is "a short chain"? Here a changer's walk has up to four trades, one more than a traveler's route. That limits the missed loop too. With five trades, a richer loop would have been open on over half of the days that the computer plays.
-- What does a till do when it can't pay in full? Here it takes the whole purse and pays all that it has of that coin. It could instead refuse the trade, or hand back the coins that it can't change.
-- What makes business worth having? The spec names no income, so here each traveler who trades leaves a tip. Without tips, the computer's changers hardly ever walk a loop.
-- When is a loop "missed"? Here, when a changer could have walked it on their own turn, and didn't walk a loop that made as much. So a loop counts in full even if they walked one nearly as good, or made more by a walk that wasn't a loop. It could instead count just the marks that they gave up.
+None.
 
 ## Rules that must always hold
 1. An exchange pays whole coins at the posted rate, rounded down, and never more than the till holds.
@@ -15,6 +10,9 @@
 4. A loop is called profitable only if walking it really leaves more coins in my till, after rounding and till limits.
 5. On my turn I change at most two tiles of my own slate, or walk one purse from my own till. A move that's refused changes nothing.
 6. After market day every till is valued at the same prices, and no missed loop was more profitable than the one that's shown.
+7. The loop that the lookout finds, or warns of for the next changer, can be walked on that changer's turn for exactly the marks shown, and no loop makes more. When it says there's none, there's none.
+8. Warnings and asks never change a slate, a till, the queue or whose turn it is.
+9. Each changer's five figures in the tally add up to exactly their gain for the day.
 
 ## Other rules
 - The deal fixes which coin each line of a slate pays, and only its tiles change. No two stalls make the same trade, and tiles never run out.
@@ -27,7 +25,13 @@
 - Of purses that make the same along a route, the best is the smallest.
 - A walk that's being planned starts with all of the till's coin. If no purse is allowed on its route, it keeps the purse that it had before the last trade.
 - Ctrl-H counts as Backspace.
-- Loops are compared by their profit in marks. Of missed loops that tie, the earliest is shown.
+- Loops are compared by their profit in marks. Of those that tie, the best is the shortest, then the one whose stalls come first in the order of play, then by starting coin from Ant to Elk, then the smallest purse.
+- A loop is missed when a changer could have walked it on their own turn, and didn't walk a loop that made as much. It counts in full, even if the lookout showed it, or they made more by a walk that wasn't a loop. Of missed loops that tie, the earliest is shown.
+- A warning judges both rivals on the square after the move and this turn's traveler, so the later rival's loop may have changed by their turn. With no tile changed, it judges a pass. A walk that isn't allowed gets no warning.
+- A warning names a loop's coins only while chalking in a one-player game, and never beside a walk.
+- A loop that the lookout opens is like one that was typed: its purse follows the route until it's sized by hand.
+- An ask that finds no loop is still used. With none left, `l` gives the same answer whether or not there's a loop.
+- In the tally, a tip counts with the visit or walk that paid it, and a loop that loses is still a loop. The richest changer comes first, and the computer's changers have no asks.
 - Tills that tie for the most share the win.
 - Mira always moves first, and is always played by a person. The computer sees only what a player sees.
 - A game isn't saved. It waits while the rules are open, or the terminal is too small.
