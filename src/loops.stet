@@ -1,6 +1,6 @@
 // The search for the most profitable loop.
 import ./coins { Coin, Purse }
-import ./squares { Changer, Square, routes_up_to }
+import ./squares { Changer, Square, precedes, routes_up_to }
 import ./walks { Walk }
 
 // A walk that's allowed, and what it would make.
@@ -17,9 +17,30 @@ pub spec fn is_profitable_loop(walk: Walk, square: Square, walker: Changer) -> B
     and walk.marks_made(square) > 0
 }
 
-// `best` makes at least as much as `walk`.
+// A tie between loops goes by the route, then by the starting coin, and then to the smaller purse.
+spec fn wins_tie(a: Walk, b: Walk) -> Bool {
+  if a.route != b.route { return precedes(a.route, b.route) }
+  if a.purse.coin != b.purse.coin { return Int(a.purse.coin) < Int(b.purse.coin) }
+  a.purse.count <= b.purse.count
+}
+
+// `best` makes more than `walk`, or as much and wins their tie.
 spec fn is_matched(walk: Walk, square: Square, best: Find?) -> Bool {
-  best is some(find) and find.profit >= walk.marks_made(square)
+  find = best else return false
+  made = walk.marks_made(square)
+  find.profit > made or find.profit == made and wins_tie(find.walk, walk)
+}
+
+// `best` is the best of the walker's profitable loops, or is none because they have none.
+pub spec fn is_best_loop(best: Find?, square: Square, walker: Changer) -> Bool {
+  if best is some(find)
+      and not (is_profitable_loop(find.walk, square, walker) and find.is_true_of(square)) {
+    return false
+  }
+
+  every other: Walk {
+    if is_profitable_loop(other, square, walker) { is_matched(other, square, best) }
+  }
 }
 
 // `best` makes more than `walk`, or as much with a purse that's no larger.
@@ -68,19 +89,20 @@ pub fn best_purse(square: Square, walker: Changer, coin: Coin, route: [Changer])
 
 // The loop that would make the walker the most marks, or none if no loop is profitable.
 pub fn best_loop(square: Square, walker: Changer) -> Find? {
-  claim if result is some(find) {
-    is_profitable_loop(find.walk, square, walker) and find.is_true_of(square)
-  }
-
-  claim every other: Walk {
-    if is_profitable_loop(other, square, walker) { is_matched(other, square, result) }
-  }
+  claim is_best_loop(result, square, walker)
 
   routes = routes_up_to(walks.max_trades)
   var best: Find? = none
   for at, route in routes {
+    invariant if best is some(find) { routes[..at].has(find.walk.route) }
+
     if route.has(walker) { continue }
     for coins_done, coin in Coin.all {
+      invariant if best is some(find) {
+        routes[..at].has(find.walk.route)
+          or find.walk.route == route and Int(find.walk.purse.coin) < coins_done
+      }
+
       invariant every other: Walk {
         is_done = routes[..at].has(other.route)
           or other.route == route and Int(other.purse.coin) < coins_done

@@ -35,3 +35,17 @@ test "nobody profits from their own generous rate" {
   post(edit square, :otto, :bee, 1, 9)
   expect best_loop(square, :otto) is none
 }
+
+test "of loops that make the same, the best is the one whose stalls come first" {
+  var square = fair_square()
+  post(edit square, :otto, :bee, 3, 8)
+  for coin in Coin.all { stock(edit square, :pia, 0, coin) }
+  stock(edit square, :pia, 4, :ant)
+  stock(edit square, :pia, 3, :bee)
+  stock(edit square, :otto, 8, :ant)
+  stock(edit square, :mira, 6, :bee)
+  expect best_purse(square, :pia, :bee, [:otto, :mira])?.profit == 12
+
+  walk = Walk { walker: :pia, purse: Purse(4, :ant), route: [:mira, :otto] }
+  expect best_loop(square, :pia) == Find { walk, profit: 12 }
+}

@@ -149,6 +149,7 @@ pub fn Model.loop_profit(self, outing: Outing) -> Int? {
 
 pub data Loop { outing: Outing, profit: Int }
 
+// Of loops that tie, it keeps the first: by length, by stalls, by coin and then by purse.
 fn Model.best_loop(self, walker: Int) -> Loop? {
   var best: Loop? = none
   for route in every_route(4).filter(route => not route.has(walker)) {
@@ -262,9 +263,8 @@ pub fn ModelDay.winners(self) -> List<Int> {
 pub fn expect_same_miss(miss: Miss?, turn: ModelTurn) {
   expect miss?.find.profit == turn.missed?.profit
   walk = miss?.find.walk else return
-
-  // Loops may tie, so this needn't be the model's loop, but it has to make as much.
   outing = outing_of(walk.purse, walk.route)
+  expect outing == turn.missed?.outing
   expect Int(walk.walker) == turn.mover and turn.before.after_walk(turn.mover, outing) is not none
   expect turn.before.loop_profit(outing) == turn.missed?.profit
 }

@@ -2,7 +2,7 @@
 // happened. The expected rows are worked out from the model alone.
 import ./games { Game }
 import ./model {
-  Model, ModelDay, ModelTurn, Outing, every_route, expect_same_miss, outing_of, random_day, worths,
+  Loop, Model, ModelDay, ModelTurn, Outing, every_route, outing_of, random_day, worths,
 }
 import ./moves { Changes }
 import ./testers { Tester, escape, purse_keys, right, rows_of }
@@ -278,9 +278,9 @@ fn counted_tills(day: ModelDay) -> List<Text> {
   rows + ["{winners.join(" and ")} {outcome}."]
 }
 
-fn missed_loop(turn: ModelTurn, round: Int, outing: Outing) -> List<Text> {
+fn missed_loop(turn: ModelTurn, round: Int) -> List<Text> {
+  Loop { outing, profit } = turn.missed else panic("this turn missed a loop")
   (walker, coin) = (names[turn.mover], coins[outing.coin])
-  profit = turn.missed?.profit else panic("this turn missed a loop")
   var rows: List<Text> = [
     "In round {round}, {walker} could have set out with {outing.count} {coin}:",
   ]
@@ -301,11 +301,7 @@ test "the closing screen tells the tills, the winners, and who missed what and w
 
   var expected = counted_tills(day) + ["The most profitable loop that anyone missed"]
   if day.worst_turn() is some(at) {
-    // A turn's loops may tie, so the game says which it shows, and the model checks that one.
-    :reckoning(some(miss)) = tester.app.screen else panic("the game found no missed loop")
-    expect_same_miss(miss, day.turns[at])
-    walk = miss.find.walk
-    expected += missed_loop(day.turns[at], at / 3 + 1, outing_of(walk.purse, walk.route))
+    expected += missed_loop(day.turns[at], at / 3 + 1)
   } else {
     expected.push("Nobody missed a profitable loop today.")
   }
