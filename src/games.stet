@@ -71,6 +71,13 @@ pub fn Game.mover(self) -> Changer {
   Changer.all[@turns.size % Changer.all.size]
 }
 
+// This counts the turn that's being played.
+pub fn Game.turns_left(self) -> Size {
+  claim result == @travelers.size - @turns.size
+
+  @travelers.size - @turns.size
+}
+
 pub fn Game.round_count(self) -> Int { @travelers.size.ceil_div(Changer.all.size) }
 
 // Turns count from 0, and rounds from 1.
@@ -119,4 +126,21 @@ pub fn Game.play(edit self, move: Move) {
   after_move = @square
   taken = traveler.visit(edit @square)
   @turns.push(Turn { mover, before, move, after_move, traveler, taken })
+}
+
+// The game as it would be after this turn, or none if the move isn't allowed.
+pub fn Game.after(self, move: Move) -> Game? {
+  require not @is_over()
+  claim (result is not none) == move.is_allowed(@square, @mover())
+  claim if result is some(next) {
+    next.travelers == @travelers
+      and next.turns.last() is some(turn)
+      and next.turns == @turns + [turn]
+      and turn.before == @square
+      and turn.move == move
+  }
+
+  var next = self
+  next.play(move) catch _ { return none }
+  next
 }

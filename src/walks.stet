@@ -37,6 +37,12 @@ pub spec fn Walk.marks_made(self, square: Square) -> Int {
     - @cost(square) * @purse.coin.worth
 }
 
+// What the walk's trades add to the worth of a rival's till. A loop leaves them nothing else.
+pub spec fn Walk.marks_left_at(self, square: Square, rival: Changer) -> Int {
+  Coin.all.sum(coin => square.stock_after(@purse, @route, rival, coin) * coin.worth)
+    - Coin.all.sum(coin => square.stall(rival).till.count(coin) * coin.worth)
+}
+
 // Whether `after` is just `before` with this walk made, till by till.
 pub spec fn Walk.leaves(self, before: Square, after: Square) -> Bool {
   same_slates(after, before) and every changer: Changer, coin: Coin {
