@@ -51,6 +51,8 @@ pub fn App.next_day(self) -> App { App(@seed +% 1) }
 
 pub fn App.player(self, changer: Changer) -> Player { players(@lineup)[Int(changer)] }
 
+pub fn App.has_one_person(self) -> Bool { players(@lineup).count(player => player is :person) == 1 }
+
 // The person whose turn it is, or is soonest.
 pub fn App.viewer(self) -> Changer {
   mover = @game.mover()

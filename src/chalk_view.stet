@@ -5,19 +5,22 @@ import ./chalk_drafts { ChalkDraft }
 import ./coins { Coin }
 import ./forecasts { Forecast }
 import ./keys { is_backspace_pressed }
+import ./lookout_view
 import ./moves { Slot, max_changes }
 import ./phrases { Phrase, alarming, bold, faint, journey, line, plain }
 import ./squares { Changer }
 
+// The instructions are in the title, since the panel has no row to spare.
+pub const title = "Chalk your slate: choose a tile by the arrows or a to e, and type 1 to 9"
+
 pub fn show(edit app: App, draft: ChalkDraft) {
-  ui.label("Choose a tile with the arrows or a coin's letter, and type 1 to 9.")
-  ui.label("")
   line(faint("Each traveler's best route through your stall:"))
   for visit in app.coming_visits() {
     line(plain("  {visit.traveler.title.pad_end(9)}") + bid(visit, app.game.mover()))
   }
 
   ui.spacer()
+  lookout_view.warn_of_tiles(app, draft.changes)
   line(bold("{draft.changes.size} of {max_changes} tiles changed. ") + alarming(app.notice))
   handle_keys(edit app, draft)
 }

@@ -107,7 +107,7 @@ fn Outing.move(self) -> Move {
 }
 
 // Returns none if the walk isn't allowed.
-fn Model.after_walk(self, walker: Int, outing: Outing) -> Model? {
+pub fn Model.after_walk(self, walker: Int, outing: Outing) -> Model? {
   (count, coin, route) = (outing.count, outing.coin, outing.route)
   if route.has(walker) or not (1 <= route.size <= 4) { return none }
   var after = self
@@ -150,7 +150,7 @@ pub fn Model.loop_profit(self, outing: Outing) -> Int? {
 pub data Loop { outing: Outing, profit: Int }
 
 // Of loops that tie, it keeps the first: by length, by stalls, by coin and then by purse.
-fn Model.best_loop(self, walker: Int) -> Loop? {
+pub fn Model.best_loop(self, walker: Int) -> Loop? {
   var best: Loop? = none
   for route in every_route(4).filter(route => not route.has(walker)) {
     for coin in 0..5 {

@@ -180,7 +180,23 @@ fn receipts(model: Model, outing: Outing) -> List<Text> {
   rows
 }
 
-fn walk_plan(turn: ModelTurn, outing: Outing) -> List<Text> {
+// What the lookout says of those who move next. `coming` starts with the turn that's being planned.
+fn lookout(coming: [ModelTurn]) -> List<Text> {
+  (square, mover) = (coming[0].after, coming[0].mover)
+  var said = coming[1..].first_items(2).map(later => warning(square, later.mover, mover))
+  if said.is_empty() { said.push("No rival has a turn left.") }
+  said[0] = "Lookout: {said[0]}"
+  said
+}
+
+fn warning(model: Model, rival: Int, mover: Int) -> Text {
+  best = model.best_loop(rival) else return "{names[rival]} has no profitable loop."
+  walked = model.after_walk(rival, best.outing) else panic("the model's loop is allowed")
+  change = walked.worth(mover) - model.worth(mover)
+  "{names[rival]}'s loop +{best.profit}, {signed(change)} to {names[mover]}."
+}
+
+fn walk_plan(turn: ModelTurn, coming: [ModelTurn], outing: Outing) -> List<Text> {
   coin = coins[outing.coin]
   gain = turn.after_move.worth(turn.mover) - turn.before.worth(turn.mover)
   verdict: Text = match turn.looped {
@@ -189,9 +205,10 @@ fn walk_plan(turn: ModelTurn, outing: Outing) -> List<Text> {
     some(_) => "A loop, but it doesn't pay"
   }
 
-  ["Walk a purse", "Set out with {outing.count} {coin} The arrows change the purse."]
+  summary = "Set out with {outing.count} {coin} {verdict}: {signed(gain)} in marks"
+  ["Walk a purse: the arrows change its size", summary]
     + receipts(turn.before, outing)
-    + ["{verdict}: {signed(gain)} in marks", next_trades(turn, outing)]
+    + [lookout(coming).join(" "), next_trades(turn, outing)]
 }
 
 fn next_trades(turn: ModelTurn, outing: Outing) -> Text {
@@ -229,8 +246,7 @@ fn bid(model: Model, traveler: Traveler, taken: [Int], stall: Int) -> Text {
 fn chalk_plan(turn: ModelTurn, coming: [ModelTurn]) -> List<Text> {
   var future = turn.after_move
   var rows: List<Text> = [
-    "Chalk your slate",
-    "Choose a tile with the arrows or a coin's letter, and type 1 to 9.",
+    "Chalk your slate: choose a tile by the arrows or a to e, and type 1 to 9",
     "Each traveler's best route through your stall:",
   ]
 
@@ -242,7 +258,7 @@ fn chalk_plan(turn: ModelTurn, coming: [ModelTurn]) -> List<Text> {
 
   (old_tiles, new_tiles) = (turn.before.takes + turn.before.pays, future.takes + future.pays)
   changed = List.filled_by(30, at => at).count(at => old_tiles[at] != new_tiles[at])
-  rows + ["{changed} of 2 tiles changed."]
+  rows + lookout(coming) + ["{changed} of 2 tiles changed."]
 }
 
 test "before a move is made, the screen tells what it would do" (seed: u32) {
@@ -251,7 +267,7 @@ test "before a move is made, the screen tells what it would do" (seed: u32) {
   for at, turn in day.turns {
     if draft_keys(turn) is some(keys) {
       expected = if turn.move is :walk(purse, route) {
-        board(turn.before, day, at) + walk_plan(turn, outing_of(purse, route))
+        board(turn.before, day, at) + walk_plan(turn, day.turns[at..], outing_of(purse, route))
       } else {
         board(turn.after_move, day, at) + chalk_plan(turn, day.turns[at..])
       }

@@ -65,9 +65,9 @@ fn market(edit app: App) {
   board.queue(app)
   match copy app.mode {
     :choosing => lower_panel("In the square", () => between_moves(edit app))
-    :chalking(draft) => lower_panel("Chalk your slate", () => chalk_view.show(edit app, draft))
+    :chalking(draft) => lower_panel(chalk_view.title, () => chalk_view.show(edit app, draft))
     :packing => lower_panel("Walk a purse", () => walk_view.pack_purse(edit app))
-    :walking(draft) => lower_panel("Walk a purse", () => walk_view.plan(edit app, draft))
+    :walking(draft) => lower_panel(walk_view.plan_title, () => walk_view.plan(edit app, draft))
   }
 }
 

@@ -3,6 +3,7 @@ import extra/term_ui as ui
 import ./app { App }
 import ./coins { Coin, Purse }
 import ./keys { is_backspace_pressed }
+import ./lookout_view
 import ./phrases { Phrase, alarming, amount, bold, coin_name, faint, gain, line, plain }
 import ./squares { Square }
 import ./walk_drafts { WalkDraft }
@@ -22,12 +23,17 @@ pub fn pack_purse(edit app: App) {
   if ui.is_pressed(:escape, help: "cancel") { app.enter(:choosing) }
 }
 
+// The instructions are in the title, since a walk of four trades leaves no row to spare.
+pub const plan_title = "Walk a purse: the arrows change its size"
+
 pub fn plan(edit app: App, shown: WalkDraft) {
   (square, walk) = (app.game.square, shown.walk)
-  line(plain("Set out with ") + amount(walk.purse) + faint("   The arrows change the purse."))
+  var summary = plain("Set out with ") + amount(walk.purse)
+  if not walk.route.is_empty() { summary += plain("   ") + verdict(walk, square) }
+  line(summary)
   for trade in square.trades(walk.purse, walk.route) { line(phrases.receipt(trade)) }
   ui.spacer()
-  if not walk.route.is_empty() { line(verdict(walk, square)) }
+  lookout_view.warn_of_walk(app, walk)
   line(next_trades(shown, square) + alarming(app.notice))
 
   var draft = shown

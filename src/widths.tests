@@ -66,3 +66,21 @@ test "80 columns show all that 120 do" (seed: u32) {
   press_and_compare(edit tester, "\r")
   expect tester.app.screen is :reckoning(_)
 }
+
+test "the widest warnings fit, beside new tiles or a walk of four trades" {
+  var tester = Tester("1"), lavish = deal(7)
+  for changer in Changer.all {
+    for coin in Coin.all {
+      post(edit lavish.square, changer, coin, 1, if changer is :mira { 9 } else { 1 })
+      stock(edit lavish.square, changer, 400, coin)
+    }
+  }
+
+  tester.app.game = Game(lavish)
+  press_and_compare(edit tester, "c")
+  expect tester.press("").count("to Mira. It goes") == 2
+
+  screen = tester.press("{escape}wabcdea")
+  expect screen.contains("Otto's loop +1775, -1730 to Mira. Pia's loop +1600, -1762 to Mira.")
+  expect screen.contains("You can't get Ant next.") and not screen.contains("…")
+}
