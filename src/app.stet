@@ -1,4 +1,5 @@
 // The state of the interface. This module knows nothing about the screen.
+import ./asks { Asks }
 import ./chalk_drafts { ChalkDraft }
 import ./closing { Miss, biggest_miss }
 import ./deals { deal }
@@ -31,10 +32,11 @@ pub type Screen = title | market | reckoning(Miss?)
 // How far a person has got with their move.
 pub type Mode = choosing | chalking(ChalkDraft) | packing | walking(WalkDraft)
 
-// `notice` says why the last key was refused, or is empty.
+// `notice` says why the last key was refused or found nothing, or is empty.
 pub data App {
   seed: u32,
   game: Game,
+  asks: Asks = Asks.new(),
   lineup: Lineup = :solo,
   screen: Screen = :title,
   mode: Mode = :choosing,
@@ -81,6 +83,16 @@ pub fn App.post(edit self, draft: ChalkDraft) {
     @notice = "Change a tile first."
   } else {
     @play(:chalk(draft.changes))
+  }
+}
+
+pub fn App.ask_lookout(edit self) {
+  claim @game == old @game
+
+  match @asks.ask(@game) {
+    :found(find) => @enter(:walking(WalkDraft.of(find.walk)))
+    :no_loop => @notice = "The lookout sees no profitable loop."
+    :no_asks_left => @notice = "You have no asks left."
   }
 }
 

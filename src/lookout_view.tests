@@ -1,4 +1,7 @@
 // The lookout at the keyboard, on day 7.
+import ./asks { Asks }
+import ./deals { Deal, deal }
+import ./games { Game }
 import ./testers { Tester, backspace, down, escape, rows_of }
 
 // All that the lookout says after these keys, with its rows joined.
@@ -52,4 +55,54 @@ test "in the last round, the warning leaves out the rivals who have had their tu
     == "Otto's loop +7, -7 to Mira. Pia has no profitable loop."
   expect tester.warning_after("{escape}pc") == "Pia has no profitable loop."
   expect tester.warning_after("{escape}pc") == "No rival has a turn left."
+}
+
+test "an ask opens the best loop as a planned walk, and asking again that turn is free" {
+  var tester = Tester("3")
+  plan = tester.press("c85\rl")
+  expect rows_of(plan).last_items(7)[..5] == [
+    "Set out with 17 Elk A profitable loop: +21 in marks",
+    "Pia [2]Elk→[3]Bee 17 Elk → 25 Bee",
+    "Mira [7]Bee→[9]Ant 25 Bee → 32 Ant",
+    "Mira [8]Ant→[5]Elk 32 Ant → 20 Elk",
+    "Lookout: Pia's loop +9, +10 to Otto. Mira has no profitable loop.",
+  ]
+
+  expect tester.press(escape).contains("Your turn, Otto. Asks left: 2.")
+  expect tester.press("l") == plan
+  expect tester.press(escape).contains("Your turn, Otto. Asks left: 2.")
+  expect tester.press("l\r").contains("Otto loops 17 Elk Pia→ 25 Bee Mira→ 32 Ant Mira→ 20 Elk +21")
+}
+
+test "a loop that was asked for can be changed like one that was typed" {
+  var asked = Tester("3"), typed = Tester("3")
+  keys = each(backspace, down, "b")
+  expect asked.press("c85\rl{keys}") == typed.press("c85\rwebae{keys}")
+}
+
+test "a loop that's shown and not walked is still missed" {
+  var tester = Tester("3")
+  tester.app.game = Game(Deal { ..deal(7), travelers: deal(7).travelers[..2] })
+  expect tester.press("c85\rl{escape}p\r").contains("Otto could have set out with 17 Elk")
+}
+
+fn Tester.prompt_after(edit self, keys: Str) -> Text { rows_of(@press(keys)).last_items(2)[0] }
+
+test "an ask that finds nothing is still used, and each person has three" {
+  var tester = Tester("3")
+  for left in reverse 0..3 {
+    answer = "Your turn, Mira. Asks left: {left}. The lookout sees no profitable loop."
+    expect tester.prompt_after("l") == answer
+    expect tester.prompt_after("l") == answer
+    expect tester.prompt_after("ppp") == "Your turn, Mira. Asks left: {left}."
+  }
+
+  expect tester.prompt_after("l") == "Your turn, Mira. Asks left: 0. You have no asks left."
+  expect tester.prompt_after("p") == "Your turn, Otto. Asks left: 3."
+}
+
+test "the lookout can be asked only while a person is choosing a move" {
+  var tester = Tester("1")
+  screen = tester.press(each("p", "c", "w", "wab", "p  ".repeat(8)))
+  expect tester.press("l") == screen and tester.app.asks == Asks.new()
 }

@@ -1,5 +1,6 @@
 // Types the model's days in at the keyboard, and expects the screen to tell what the model says
 // happened. The expected rows are worked out from the model alone.
+import random
 import ./games { Game }
 import ./model {
   Loop, Model, ModelDay, ModelTurn, Outing, every_route, outing_of, random_day, worths,
@@ -156,7 +157,12 @@ test "after every turn, the board and the news tell what happened" (seed: u32) {
   var tester = open_market(day)
   for at, turn in day.turns {
     latest = day.turns[..at + 1].last_items(3).flat_map(told => news(told))
-    prompt = if at < 23 { "Your turn, {names[(at + 1) % 3]}." } else { "The closing bell rings." }
+    prompt = if at < 23 {
+      "Your turn, {names[(at + 1) % 3]}. Asks left: 3."
+    } else {
+      "The closing bell rings."
+    }
+
     expect_rows(
       play(edit tester, turn),
       board(turn.after, day, at + 1) + ["In the square"] + latest + [prompt],
@@ -277,6 +283,39 @@ test "before a move is made, the screen tells what it would do" (seed: u32) {
     }
 
     tester.app.game.play(turn.move)
+  }
+}
+
+// The rows that answer a turn's asks, if the mover began it with `asks_left`.
+fn lookout_answer(turn: ModelTurn, asks_left: Int) -> List<Text> {
+  prompt = "Your turn, {names[turn.mover]}. Asks left:"
+  if asks_left == 0 { return ["{prompt} 0. You have no asks left."] }
+  Loop { outing, profit } = turn.before.best_loop(turn.mover)
+    else return ["{prompt} {asks_left - 1}. The lookout sees no profitable loop."]
+
+  ["Set out with {outing.count} {coins[outing.coin]} A profitable loop: +{profit} in marks"]
+    + receipts(turn.before, outing)
+}
+
+test "an ask opens the model's best loop while asks last, and changes nothing" (seed: u32) {
+  day = random_day(seed)
+  var tester = open_market(day), rng = random.new(seed), left = [3, 3, 3]
+  for turn in day.turns {
+    if rng.chance(0.5) {
+      answer = lookout_answer(turn, left[turn.mover])
+      left[turn.mover] = max(left[turn.mover] - 1, 0)
+      before = tester.app.game
+      for _ in 0..rng.between(1, 2) {
+        shown = rows_of(tester.press("l"))
+        for row in answer { expect shown.has(row) }
+        _ = tester.press(escape)
+      }
+
+      expect tester.app.game == before
+    }
+
+    expect tester.press("").contains("{names[turn.mover]}. Asks left: {left[turn.mover]}.")
+    tester.app.play(turn.move)
   }
 }
 

@@ -6,7 +6,7 @@ import ./chalk_drafts { ChalkDraft }
 import ./chalk_view
 import ./closing_view
 import ./news
-import ./phrases { bold, faint, line }
+import ./phrases { alarming, bold, faint, line }
 import ./rivals { Temper }
 import ./title_view
 import ./walk_view
@@ -90,10 +90,13 @@ fn closing_bell(edit app: App) {
 }
 
 fn choose(edit app: App) {
-  line(bold("Your turn, {app.game.mover().title}."))
+  mover = app.game.mover()
+  asks_left = faint(" Asks left: {app.asks.left_for(mover)}. ")
+  line(bold("Your turn, {mover.title}.") + asks_left + alarming(app.notice))
   if ui.is_pressed(:char('c'), help: "change tiles") { app.enter(:chalking(ChalkDraft {})) }
   if ui.is_pressed(:char('w'), help: "walk a purse") { app.enter(:packing) }
   if ui.is_pressed(:char('p'), help: "pass") { app.play(:pass) }
+  if ui.is_pressed(:char('l'), help: "lookout: find a loop") { app.ask_lookout() }
 }
 
 fn wait_for_rival(edit app: App, temper: Temper) {

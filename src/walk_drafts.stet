@@ -11,6 +11,9 @@ pub fn WalkDraft.new(square: Square, walker: Changer, coin: Coin) -> WalkDraft {
   WalkDraft { walk: Walk { walker, purse: fitted_purse(square, walker, coin, []), route: [] } }
 }
 
+// The walk has to have its route's best purse, as a best loop does.
+pub fn WalkDraft.of(take walk: Walk) -> WalkDraft { WalkDraft { walk } }
+
 // The trades that could come next, as a rival and the coin that their stall would pay.
 pub fn WalkDraft.next_trades(self, square: Square) -> List<(Changer, Coin)> {
   if @walk.route.size >= walks.max_trades { return [] }
