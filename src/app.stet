@@ -27,7 +27,7 @@ table players(lineup: Lineup) -> [Player; 3] {
   :hard => [:person, :computer(:wary), :computer(:wary)]
 }
 
-pub type Screen = title | market | reckoning(Miss?)
+pub type Screen = title | market | reckoning(Miss?) | tally
 
 // How far a person has got with their move.
 pub type Mode = choosing | chalking(ChalkDraft) | packing | walking(WalkDraft)

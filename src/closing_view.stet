@@ -17,10 +17,14 @@ pub fn show(game: Game, biggest_miss: Miss?) {
   })
 }
 
+pub fn richest_first(square: Square) -> List<Changer> {
+  Changer.all.sorted_by(changer => -square.worth(changer))
+}
+
 fn tills(square: Square) {
   prices = Coin.all.flat_map(coin => plain("   ") + coin_name(coin) + faint(" ×{coin.worth}"))
   line(plain("    ") + prices + faint("     marks   today"))
-  for changer in Changer.all.sorted_by(changer => -square.worth(changer)) {
+  for changer in richest_first(square) {
     till = square.stall(changer).till
     counts = Coin.all.flat_map(coin => plain("{till.count(coin)}".pad_start(9)))
     worth = bold("{till.worth()}   ".pad_start(13))

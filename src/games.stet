@@ -83,6 +83,13 @@ pub fn Game.round_count(self) -> Int { @travelers.size.ceil_div(Changer.all.size
 // Turns count from 0, and rounds from 1.
 pub fn round_of(turn: Size) -> Int { turn / Changer.all.size + 1 }
 
+// The square as it stood after this many turns.
+pub fn Game.square_after(self, turn_count: Size) -> Square {
+  require turn_count <= @turns.size
+
+  if turn_count < @turns.size { @turns[turn_count].before } else { @square }
+}
+
 // The travelers that everyone can see coming. The first one trades at the end of this turn.
 pub fn Game.queue(self) -> [Traveler] {
   claim result.size == min(3, @travelers.size - @turns.size)

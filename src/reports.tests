@@ -363,3 +363,28 @@ test "the closing screen tells the tills, the winners, and who missed what and w
 
   expect_rows(shown, expected)
 }
+
+fn tally_row(day: ModelDay, stall: Int) -> Text {
+  var figures: List<Int> = [
+    day.turns.sum(turn => turn.after.worth(stall) - turn.after_move.worth(stall)),
+  ]
+  for is_own in [true, false] {
+    for is_loop in [true, false] {
+      turns = day.turns.filter(
+        turn => (turn.mover == stall) == is_own and (turn.looped is not none) == is_loop
+      )
+      figures.push(turns.sum(turn => turn.after_move.worth(stall) - turn.before.worth(stall)))
+    }
+  }
+
+  figures.push(day.turns[23].after.worth(stall) - day.turns[0].before.worth(stall))
+  "{names[stall]} {figures.map(marks => signed(marks)).join(" ")} 0"
+}
+
+test "the tally splits each changer's gain as the model does" (seed: u32) {
+  day = random_day(seed)
+  var tester = open_market(day)
+  for turn in day.turns { tester.app.game.play(turn.move) }
+  stalls = [0, 1, 2].sorted_by(stall => -day.turns[23].after.worth(stall))
+  expect rows_of(tester.press("\rl"))[4..7] == stalls.map(stall => tally_row(day, stall))
+}

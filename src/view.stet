@@ -8,6 +8,7 @@ import ./closing_view
 import ./news
 import ./phrases { alarming, bold, faint, line }
 import ./rivals { Temper }
+import ./tally_view
 import ./title_view
 import ./walk_view
 
@@ -55,6 +56,11 @@ fn current_screen(edit app: App) {
     :reckoning(miss) => {
       closing_view.show(app.game, miss)
       if ui.is_pressed(:char('n'), help: "next market day") { app = app.next_day() }
+      if ui.is_pressed(:char('l'), help: "lookout's tally") { app.screen = :tally }
+    }
+    :tally => {
+      tally_view.show(app)
+      if ui.is_pressed(:escape, help: "back") { app.count_tills() }
     }
   }
 }

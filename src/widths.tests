@@ -65,6 +65,8 @@ test "80 columns show all that 120 do" (seed: u32) {
 
   press_and_compare(edit tester, "\r")
   expect tester.app.screen is :reckoning(_)
+  press_and_compare(edit tester, "l")
+  expect tester.app.screen is :tally
 }
 
 test "the widest warnings fit, beside new tiles or a walk of four trades" {
