@@ -130,3 +130,12 @@ test "the tally gives asks only for people" {
   expect rows_of(tester.press("lp\rl"))[4..7]
     == ["Pia +18 0 0 0 0 +18", "Mira 0 0 0 0 0 0 1", "Otto 0 0 0 0 0 0"]
 }
+
+test "the key help offers the lookout on a person's turn and at closing" {
+  var tester = Tester("3")
+  expect tester.press("").lines().last()
+    == "c change tiles  w walk a purse  p pass  l lookout: find a loop  ? rules  q quit"
+  expect tester.press("{"p".repeat(24)}\r").lines().last()
+    == "n next market day  l lookout's tally  ? rules  q quit"
+  expect tester.press("l").lines().last() == "escape back  ? rules  q quit"
+}

@@ -1,6 +1,7 @@
 // The title screen, and the page of rules.
 import extra/term_ui as ui
 import ./app { App, Lineup }
+import ./asks { asks_per_day }
 import ./coins { Coin }
 import ./phrases { bold, coin_name, faint, line, plain }
 import ./squares { tip }
@@ -41,6 +42,13 @@ const rules: List<(Text, Text)> = [
     "Generous rates win tips. But they stay on your slate, "
       + "where a rival can join them into a loop and empty your till.",
   ),
+  (
+    "Lookout",
+    "As you plan a move, it warns of each rival's best loop after this turn: what it makes them, "
+      + "and what it does to your till. Press l to ask for your own best loop. "
+      + "You have {asks_per_day} asks a day, and asking again in a turn is free. "
+      + "At closing, l opens a tally of where each gain came from.",
+  ),
 ]
 
 pub fn show(edit app: App) {
@@ -61,7 +69,7 @@ pub fn show(edit app: App) {
 }
 
 pub fn show_rules(edit app: App) {
-  ui.panel("The rules", height: :fill, gap: 1, padding: (1, 0), () => {
+  ui.panel("The rules", height: :fill, padding: (1, 0), () => {
     for (topic, rule) in rules {
       ui.row(() => {
         ui.styled_text(bold(topic), width: :fixed(11))

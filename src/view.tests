@@ -247,7 +247,9 @@ test "a day has eight rounds, and then another can be played" {
 test "the rules fit on the screen, and a half-made move survives them" {
   var tester = Tester()
   chalking = tester.press("c5")
-  expect tester.press("?").contains("empty your till.")
+  rules = tester.press("?")
+  expect rules.contains("empty your till.") and rules.contains("each gain came from.")
+  expect not rules.contains("…")
   expect tester.press(escape) == chalking
 }
 

@@ -28,17 +28,23 @@ fn main() {
   var screen = tui.Pane.new(80, 24, 0)
   wait_for(terminal, edit screen, "Market day 7.")
   terminal.add("h".bytes)
+  terminal.add("l".bytes)
+  wait_for(terminal, edit screen, "The lookout sees no profitable loop.")
+  terminal.add("c85".bytes)
+  wait_for(terminal, edit screen, "Otto's loop +21, -40 to Mira.")
   for round in 1..=8 {
     wait_for(terminal, edit screen, "Round {round} of 8")
 
     // The rivals take their own time in the first round, and are hurried after that.
-    terminal.add(if round == 1 { "c85\r" } else { "p  " })
+    terminal.add(if round == 1 { "\r" } else { "p  " })
   }
 
   wait_for(terminal, edit screen, "The closing bell rings")
   terminal.add("\r".bytes)
   wait_for(terminal, edit screen, "wins the day")
   wait_for(terminal, edit screen, "could have set out with")
+  terminal.add("l".bytes)
+  wait_for(terminal, edit screen, "The lookout's tally")
   terminal.add("q".bytes)
 
   // Read to the end, since it can't end while the terminal's buffer is full.
