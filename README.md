@@ -29,7 +29,18 @@ After every turn, a traveler takes the best route of up to three trades, and tip
 
 At closing, the game values each till and shows the most profitable loop that anyone missed.
 
-To see the risk for yourself, deal day 7, press `1`, and type `c85`. The Drover's route switches from Pia's stall to yours. Press Enter to post the rate, and watch Otto walk a loop through it.
+To see the risk for yourself, deal day 7, press `1`, and type `c85`. The Drover's route switches from Pia's stall to yours, and the lookout warns you. Press Enter to post the rate anyway, and watch Otto walk a loop through it.
+
+## The lookout
+**It warns.** While you chalk, or plan a walk that's allowed, it judges the square as your move and this turn's traveler would leave it. For each rival with a turn left, soonest first, it gives the marks that their best loop makes, and what that would do to your till:
+
+    Lookout: Otto's loop +21, -40 to Mira. It goes Elk, Bee, Ant, Elk.
+
+It names the coins only while you chalk in a one-player game. Both rivals are judged on the same square, so the later one's loop may have changed by their turn.
+
+**It finds.** When you're choosing a move, press `l` to ask for your own best loop. It opens as a planned walk, which you may walk, change or cancel. Each person has three asks a day, and one is used even if no loop is profitable. Asking again in the same turn is free. An ask costs no coins and no turn, and a loop that you're shown and don't walk still counts as missed.
+
+**It keeps a tally.** On the closing screen, `l` splits each changer's gain five ways: travelers, their own loops, their other walks, rivals' loops and rivals' other walks. It also shows the total, and the asks that each person used. Escape goes back.
 
 ## What's proved
 - An exchange pays the posted rate rounded down, or all that the till holds if that's less. A route pays what its exchanges pay one after another, and each finds its till as the earlier ones left it.
@@ -41,12 +52,16 @@ To see the risk for yourself, deal day 7, press `1`, and type `c85`. The Drover'
 - Changers and travelers come in order, the queue holds the next three travelers or all that are left, and the game's record of its turns accounts for every change in the square.
 - A forecast visit goes by the same rules as a real one, and the route worked out for a traveler through your stall is the best that calls there.
 - The richest tills win. The missed loop was one that the mover could have walked at a profit on that turn, and they walked no loop as good. No other missed loop would have made more, by any route or purse that's allowed, and none on an earlier turn as much.
+- A loop that the lookout finds can be walked on that turn, for just the marks worked out, and no loop makes more. A tie goes to the shortest, then by the order of play, then by starting coin, and then to the smallest purse. When it finds none, no loop is profitable.
+- The same holds for each warning, on the square that the move and its traveler leave, and the change that's worked out for the mover's till is exact. A move that's allowed gets one warning for each rival with a turn left, soonest first.
+- An ask leaves the game as it was, and a warning only reads it. Each changer starts with three asks. A turn's first ask uses one of the mover's, or is refused if they have none, and after one is used the rest of that turn's are free.
+- Each changer's five figures in the tally add up to the change in their till's worth since the day opened. Which of the five a mark goes under is only tested.
 
 The proofs stop at the rules, and cover no key and nothing that's drawn. They're about calls that return, so they don't rule out a panic. They take as given the simple lookups of a stall, a rate and a till's count.
 
 ## What's only tested
-- **What the screen reports.** Random days of 24 turns are played on a separate model of the rules, and compared with the game turn by turn. The screen is compared with the model too, row by row: the slates, the travelers, the news, the preview of a move and the closing screen. Rounds with the longest possible numbers check that 80 columns cut nothing off.
-- **The rest of the interface,** by examples: the keys, the lineups, the rivals' pauses, and which reason is given when a walk is refused for several. Undoing a trade is also tested on random squares. Of colors and styles, only the cursor, the mover's border and the slates' red warnings are tested.
+- **What the screen reports.** Random days of 24 turns are played on a separate model of the rules, and compared with the game turn by turn. The screen is compared with the model too, row by row: the slates, the travelers, the news, the preview of a move, the lookout's warnings and answers, the closing screen and the tally. Rounds with the longest possible numbers check that 80 columns cut nothing off.
+- **The rest of the interface,** by examples: the keys, the lineups, the rivals' pauses, when a warning names a loop's coins and which they are, that a new day has new asks, and which reason is given when a walk is refused for several. Undoing a trade is also tested on random squares. Of colors and styles, only the cursor, the mover's border and the slates' red warnings are tested.
 - **The deal and the computer's play,** including that a day opens with no profitable loop, and that a rival's move is always allowed.
 
 ## What's checked at run time
