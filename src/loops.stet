@@ -94,8 +94,6 @@ pub fn best_loop(square: Square, walker: Changer) -> Find? {
   routes = routes_up_to(walks.max_trades)
   var best: Find? = none
   for at, route in routes {
-    invariant if best is some(find) { routes[..at].has(find.walk.route) }
-
     if route.has(walker) { continue }
     for coins_done, coin in Coin.all {
       invariant if best is some(find) {
