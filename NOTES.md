@@ -1,7 +1,7 @@
 # Notes
 
 ## Open questions
-None.
+- What should a nudge do if the next rate would make a third changed tile? On day 7, `c5d+` has changed an Ant tile, and [4]Doe→[5]Cod needs two more. The ticket doesn't say, and rule 5 forbids it, so the nudge is refused like a third typed tile. It could instead skip ahead to the nearest rate that fits, here [5]Doe→[7]Cod, but that may be far more generous than the player meant.
 
 ## Rules that must always hold
 1. An exchange pays whole coins at the posted rate, rounded down, and never more than the till holds.
@@ -13,6 +13,8 @@ None.
 7. The loop that the lookout finds, or warns of for the next changer, can be walked on that changer's turn for exactly the marks shown, and no loop makes more. When it says there's none, there's none.
 8. Warnings and asks never change a slate, a till, the queue or whose turn it is.
 9. Each changer's five figures in the tally add up to exactly their gain for the day.
+10. `+` never makes a rate stingier, and `-` never makes it more generous.
+11. After a nudge, the travelers' routes and the lookout's warning are those of the tiles that are shown, and Enter posts just those tiles.
 
 ## Other rules
 - The deal fixes which coin each line of a slate pays, and only its tiles change. No two stalls make the same trade, and tiles never run out.
@@ -24,6 +26,8 @@ None.
 - A walk is refused if the walker's till can't cover the purse and any tip, or if the purse would come back empty. A walk that makes a loss is allowed.
 - Of purses that make the same along a route, the best is the smallest.
 - A walk that's being planned starts with all of the till's coin. If no purse is allowed on its route, it keeps the purse that it had before the last trade.
+- A nudge starts from the rate that's shown, and compares rates exactly, as coins paid for each coin taken. Of the pairs of tiles that make the new rate, it uses the one that keeps most of the line's posted tiles in their places, and then the smallest. The cursor stays on its tile.
+- A nudge past the most generous rate or the stingiest changes nothing, and says so. So does one that would make a third changed tile.
 - Ctrl-H counts as Backspace.
 - Loops are compared by their profit in marks. Of those that tie, the best is the shortest, then the one whose stalls come first in the order of play, then by starting coin from Ant to Elk, then the smallest purse.
 - A loop is missed when a changer could have walked it on their own turn, and didn't walk a loop that made as much. It counts in full, even if the lookout showed it, or they made more by a walk that wasn't a loop. Of missed loops that tie, the earliest is shown.
