@@ -16,9 +16,22 @@ pub fn Rate.percent(self, handed_in: Coin) -> Int {
 
 // Every rate that two tiles can show.
 pub fn all_rates(paid_in: Coin) -> List<Rate> {
+  claim every rate: Rate { result.has(rate) == (rate.paid_in == paid_in) }
+
   var rates = List<Rate>()
-  for takes in 1..=9 {
-    for pays in 1..=9 { rates.push(Rate { takes, pays, paid_in }) }
+  for takes in 1..10 {
+    invariant every rate: Rate {
+      rates.has(rate) == (rate.paid_in == paid_in and rate.takes < takes)
+    }
+
+    for pays in 1..10 {
+      invariant every rate: Rate {
+        is_done = rate.takes < takes or rate.takes == takes and rate.pays < pays
+        rates.has(rate) == (rate.paid_in == paid_in and is_done)
+      }
+
+      rates.push(Rate { takes, pays, paid_in })
+    }
   }
 
   rates
