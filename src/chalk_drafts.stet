@@ -1,7 +1,8 @@
 // The tiles that a person is trying out, before they end their turn.
 import ./coins { Coin }
 import ./moves { Change, Changes, Side, Slot, max_changes }
-import ./stalls { Stall, Tile }
+import ./nudges { Direction, next_rate }
+import ./stalls { Rate, Stall, Tile }
 
 pub data ChalkDraft { cursor: Slot = Slot { handed_in: :ant, side: :takes }, changes: Changes = [] }
 
@@ -34,4 +35,28 @@ pub fn ChalkDraft.place(edit self, tile: Tile, stall: Stall) -> Bool {
 table opposite(side: Side) -> Side {
   :takes => :pays
   :pays  => :takes
+}
+
+pub type Nudge = moved | at_the_end | too_many_changes
+
+// Sets both tiles of the rate under the cursor to those of the next rate, or else changes nothing.
+pub fn ChalkDraft.nudge(edit self, direction: Direction, stall: Stall) -> Nudge {
+  handed_in = @cursor.handed_in
+  next = next_rate(@shown_rate(stall), direction, stall.rate(handed_in)) else return :at_the_end
+
+  var changes = @changes.filter(change => change.slot.handed_in != handed_in)
+  for (side, tile) in [(Side.takes, next.takes), (Side.pays, next.pays)] {
+    slot = Slot { handed_in, side }
+    if tile != slot.tile_at(stall) { changes.push(Change { slot, tile }) }
+  }
+
+  if changes.size > max_changes { return :too_many_changes }
+  @changes = changes
+  :moved
+}
+
+fn ChalkDraft.shown_rate(self, stall: Stall) -> Rate {
+  var shown = copy stall
+  moves.chalk(edit shown, @changes)
+  shown.rate(@cursor.handed_in)
 }

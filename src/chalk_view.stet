@@ -7,11 +7,20 @@ import ./forecasts { Forecast }
 import ./keys { is_backspace_pressed }
 import ./lookout_view
 import ./moves { Slot, max_changes }
+import ./nudges { Direction }
 import ./phrases { Phrase, alarming, bold, faint, journey, line, plain }
 import ./squares { Changer }
 
 // The instructions are in the title, since the panel has no row to spare.
-pub const title = "Chalk your slate: choose a tile by the arrows or a to e, and type 1 to 9"
+pub const title = "Chalk your slate: arrows or a to e pick, 1 to 9 set, + (or =) and - nudge"
+
+const nudge_keys: [(Char, Direction); 3] = [
+  ('+', :more_generous),
+  ('=', :more_generous),
+  ('-', :stingier),
+]
+
+const too_many_changes = "Put one back before you change another."
 
 pub fn show(edit app: App, draft: ChalkDraft) {
   line(faint("Each traveler's best route through your stall:"))
@@ -38,6 +47,7 @@ fn bid(visit: Forecast, changer: Changer) -> Phrase {
 }
 
 fn handle_keys(edit app: App, shown: ChalkDraft) {
+  stall = app.game.square.stall(app.game.mover())
   var draft = shown
   for coin in Coin.all {
     if ui.is_pressed(:char(coin.letter)) { draft.cursor = Slot { handed_in: coin, side: :takes } }
@@ -48,9 +58,17 @@ fn handle_keys(edit app: App, shown: ChalkDraft) {
   if ui.is_pressed(:left) { draft.cursor.side = :takes }
   if ui.is_pressed(:right) { draft.cursor.side = :pays }
   for at, digit in "123456789".char_list() {
-    if ui.is_pressed(:char(digit))
-        and not draft.place(at + 1, app.game.square.stall(app.game.mover())) {
-      app.notice = "Put one back before you change another."
+    if ui.is_pressed(:char(digit)) and not draft.place(at + 1, stall) {
+      app.notice = too_many_changes
+    }
+  }
+
+  for (key, direction) in nudge_keys {
+    if not ui.is_pressed(:char(key)) { continue }
+    match draft.nudge(direction, stall) {
+      :moved => {}
+      :at_the_end => app.notice = "This rate can go no further."
+      :too_many_changes => app.notice = too_many_changes
     }
   }
 

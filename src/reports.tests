@@ -252,7 +252,7 @@ fn bid(model: Model, traveler: Traveler, taken: [Int], stall: Int) -> Text {
 fn chalk_plan(turn: ModelTurn, coming: [ModelTurn]) -> List<Text> {
   var future = turn.after_move
   var rows: List<Text> = [
-    "Chalk your slate: choose a tile by the arrows or a to e, and type 1 to 9",
+    "Chalk your slate: arrows or a to e pick, 1 to 9 set, + (or =) and - nudge",
     "Each traveler's best route through your stall:",
   ]
 

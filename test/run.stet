@@ -30,7 +30,9 @@ fn main() {
   terminal.add("h".bytes)
   terminal.add("l".bytes)
   wait_for(terminal, edit screen, "The lookout sees no profitable loop.")
-  terminal.add("c85".bytes)
+  terminal.add("c+=+-".bytes)
+  wait_for(terminal, edit screen, "[7]Ant→[3]Elk")
+  terminal.add("85".bytes)
   wait_for(terminal, edit screen, "Otto's loop +21, -40 to Mira.")
   for round in 1..=8 {
     wait_for(terminal, edit screen, "Round {round} of 8")

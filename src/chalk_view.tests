@@ -1,0 +1,109 @@
+// Nudges at the keyboard, on day 7.
+import ./testers { Tester, backspace, escape, right, rows_of }
+
+const no_further = "can go no further"
+
+// The marks that the Scholar's visit would make the mover.
+fn from_scholar(screen: Str) -> Int? {
+  row = try rows_of(screen).first_where(row => row.contains("Scholar needs"))
+  (try row.words().last()).to_int()
+}
+
+test "the routes and the warning follow each nudge, and Escape drops them all" {
+  var tester = Tester("1")
+  opening = tester.press("")
+  first = tester.press("cd+")
+  expect first.contains("[4]Doe→[5]Cod  30 104%") and from_scholar(first) == 22
+  expect first.contains("Otto's loop +5, -5 to Mira.")
+
+  second = tester.press("+")
+  expect second.contains("[7]Doe→[9]Cod") and second.contains("Otto's loop +6,")
+
+  third = tester.press("=")
+  expect third.contains("[3]Doe→[4]Cod") and third.contains("Otto's loop +12,")
+
+  expect tester.press(escape) == opening
+  expect opening.contains("[5]Doe→[6]Cod") and opening.contains("Your turn, Mira")
+}
+
+test "a nudge keeps a posted tile if it can, and Backspace undoes it" {
+  var tester = Tester("1")
+  _ = tester.press("c")
+  for rate in ["[5]Ant→[2]Elk", "[7]Ant→[3]Elk", "[9]Ant→[4]Elk", "[6]Ant→[3]Elk"] {
+    expect tester.press("+").contains(rate)
+  }
+
+  screen = tester.press("")
+  expect from_scholar(screen) == 18 and screen.count("has no profitable loop.") == 2
+  expect tester.press(backspace).contains("[8]Ant→[3]Elk")
+}
+
+test "nudging back to the posted rate isn't a move" {
+  var tester = Tester("1")
+  expect tester.press("ce+").contains("[8]Elk→[9]Doe")
+  expect tester.press("-").contains("[5]Elk→[5]Doe")
+  expect tester.press("\r").contains("0 of 2 tiles changed. Change a tile first.")
+  expect tester.press("-").contains("[9]Elk→[8]Doe")
+}
+
+test "a nudge starts from the typed rate, and leaves the cursor on its tile" {
+  var on_takes = Tester("1"), on_pays = Tester("1")
+  expect on_takes.press("ce59+").contains("[1]Elk→[2]Doe")
+  expect on_takes.press("3").contains("[3]Elk→[2]Doe")
+  expect on_pays.press("c{right}+3").contains("[5]Ant→[3]Elk")
+}
+
+test "a rate goes no further than the most generous or the stingiest" {
+  (keys, last, onward, back, before_last) = each(
+    ("ce18+", "[1]Elk→[9]Doe", "+", "-", "[1]Elk→[8]Doe"),
+    ("ce81-", "[9]Elk→[1]Doe", "-", "+", "[8]Elk→[1]Doe"),
+  )
+  var tester = Tester("1")
+  arrived = tester.press(keys)
+  expect arrived.contains(last) and not arrived.contains(no_further)
+
+  stopped = tester.press(onward)
+  expect stopped.contains(last) and stopped.contains(no_further)
+
+  returned = tester.press(back)
+  expect returned.contains(before_last) and not returned.contains(no_further)
+}
+
+test "Enter posts a nudged rate, and the next person nudges their own" {
+  var tester = Tester("3")
+  posted = tester.press("cd+\r")
+  expect posted.contains("Mira chalks [4]Doe→[5]Cod (104%)") and posted.contains("Your turn, Otto")
+  expect tester.press("+") == posted
+  expect tester.press("c-").contains("[8]Ant→[5]Bee  30  83%")
+}
+
+test "a nudge that would change a third tile is refused whole, until one is put back" {
+  var tester = Tester("1")
+  _ = tester.press(each("c5d", "c54d", "c+d"))
+  before = tester.app.mode
+  screen = tester.press("+")
+  expect screen.contains("[5]Doe→[6]Cod") and screen.contains("Put one back")
+  expect tester.app.mode == before
+  expect tester.press("a{backspace}d+\r").contains("Mira chalks [4]Doe→[5]Cod (104%)  ")
+}
+
+test "a nudge of one tile may follow a tile in another rate" {
+  var tester = Tester("3")
+  expect tester.press("cb1\rpp").contains("[1]Bee→[9]Ant")
+  screen = tester.press("c6b--\r")
+  expect screen.contains("Mira chalks [6]Ant→[3]Elk (116%) and [1]Bee→[7]Ant (525%)")
+}
+
+test "the nudge keys do nothing on other screens" {
+  day = "3{"p".repeat(24)}"
+  paths: List<Text> = ["", "1", "1p", "1w", "1wab", "1c?", "1cq", day, "{day}\r", "{day}\rl"]
+  var tester = Tester(each(paths))
+  (screen, mode, game) = (tester.press(""), tester.app.mode, tester.app.game)
+  expect tester.press(each("+", "=", "-")) == screen
+  expect tester.app.mode == mode and tester.app.game == game
+}
+
+test "the chalking screen names the nudge keys" {
+  var tester = Tester("1")
+  expect tester.press("c").contains("+ (or =) and - nudge ─")
+}
