@@ -141,6 +141,34 @@ fn Model.after_move(self, mover: Int, move: Move) -> Model? {
   after
 }
 
+// `sign` is 1 for a more generous rate, and -1 for a stingier. Returns none if there's no such
+// rate. Equal fractions divide to the same float, so the comparisons are exact.
+pub fn Model.after_nudge(self, line: Int, sign: Int, posted: Model) -> Model? {
+  shown = F64(sign * @pays[line]) / F64(@takes[line])
+  pairs = List.filled_by(81, at => (at / 9 + 1, at % 9 + 1))
+  rates = pairs.map(((takes, pays)) => F64(sign * pays) / F64(takes))
+  next = try rates.filter(rate => rate > shown).min()
+
+  var best: Model? = none
+  for at, (takes, pays) in pairs {
+    if rates[at] != next { continue }
+    var trial = self
+    (trial.takes[line], trial.pays[line]) = (takes, pays)
+    if best is some(leader) and leader.tiles_changed(posted) <= trial.tiles_changed(posted) {
+      continue
+    }
+
+    best = trial
+  }
+
+  best
+}
+
+pub fn Model.tiles_changed(self, before: Model) -> Int {
+  (old_tiles, new_tiles) = (before.takes + before.pays, @takes + @pays)
+  List.filled_by(30, at => at).count(at => old_tiles[at] != new_tiles[at])
+}
+
 // Returns none for a walk that isn't a loop.
 pub fn Model.loop_profit(self, outing: Outing) -> Int? {
   (paid, paid_in) = @quote(outing.count, outing.coin, outing.route)

@@ -3,7 +3,7 @@
 import random
 import ./games { Game }
 import ./model {
-  Loop, Model, ModelDay, ModelTurn, Outing, every_route, outing_of, random_day, worths,
+  Loop, Model, ModelDay, ModelTurn, Outing, every_route, model_of, outing_of, random_day, worths,
 }
 import ./moves { Changes }
 import ./testers { Tester, escape, purse_keys, right, rows_of }
@@ -262,9 +262,7 @@ fn chalk_plan(turn: ModelTurn, coming: [ModelTurn]) -> List<Text> {
     rows.push("{later.traveler.title} {bid(before, later.traveler, taken, turn.mover)}")
   }
 
-  (old_tiles, new_tiles) = (turn.before.takes + turn.before.pays, future.takes + future.pays)
-  changed = List.filled_by(30, at => at).count(at => old_tiles[at] != new_tiles[at])
-  rows + lookout(coming) + ["{changed} of 2 tiles changed."]
+  rows + lookout(coming) + ["{future.tiles_changed(turn.before)} of 2 tiles changed."]
 }
 
 test "before a move is made, the screen tells what it would do" (seed: u32) {
@@ -283,6 +281,43 @@ test "before a move is made, the screen tells what it would do" (seed: u32) {
     }
 
     tester.app.game.play(turn.move)
+  }
+}
+
+// Nudges a rate of the turn's move, and returns the notice that the screen should add.
+fn nudge(edit turn: ModelTurn, coin: Int, sign: Int) -> Text {
+  nudged = turn.after_move.after_nudge(5 * turn.mover + coin, sign, turn.before)
+    else return " This rate can go no further."
+  if nudged.tiles_changed(turn.before) > 2 { return " Put one back before you change another." }
+
+  (turn.after_move, turn.after) = (nudged, nudged)
+  turn.route = turn.after.visit(turn.traveler)
+  ""
+}
+
+test "after each nudge the screen tells what its tiles would do, and Enter posts them" (seed: u32) {
+  day = random_day(seed)
+  var tester = open_market(day), game = Game(day.deal), rng = random.new(seed)
+  for at, turn in day.turns {
+    if turn.move is :chalk(changes) {
+      var coming = copy day.turns[at..], coin = rng.below(5)
+      _ = tester.press(chalk_keys(changes))
+      for _ in 0..4 {
+        if rng.chance(0.4) { coin = rng.below(5) }
+        (key, sign) = [("+", 1), ("=", 1), ("-", -1), ("-", -1)][rng.below(4)]
+        notice = nudge(edit coming[0], coin, sign)
+        var expected = board(coming[0].after_move, day, at) + chalk_plan(coming[0], coming)
+        expected[expected.size - 1] += notice
+        expect_rows(rows_of(tester.press("{letters[coin]}{key}")), expected)
+      }
+
+      _ = tester.press("\r{escape}")
+      is_move = coming[0].after_move != turn.before
+      expect model_of(tester.app.game.square) == if is_move { coming[0].after } else { turn.before }
+    }
+
+    game.play(turn.move)
+    tester.app.game = game
   }
 }
 
