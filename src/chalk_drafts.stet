@@ -1,7 +1,7 @@
 // The tiles that a person is trying out, before they end their turn.
 import ./coins { Coin }
 import ./moves { Change, Changes, Side, Slot, max_changes }
-import ./nudges { Direction, next_rate }
+import ./nudges { Direction, next_rate, tiles_kept }
 import ./stalls { Rate, Stall, Tile }
 
 pub data ChalkDraft { cursor: Slot = Slot { handed_in: :ant, side: :takes }, changes: Changes = [] }
@@ -41,8 +41,27 @@ pub type Nudge = moved | at_the_end | too_many_changes
 
 // Sets both tiles of the rate under the cursor to those of the next rate, or else changes nothing.
 pub fn ChalkDraft.nudge(edit self, direction: Direction, stall: Stall) -> Nudge {
+  spec line = old @cursor.handed_in
+  spec wanted = next_rate((old self).shown_rate(line, stall), direction, stall.rate(line))
+  spec elsewhere = (old @changes).count(change => change.slot.handed_in != line)
+  claim result == match wanted {
+    none => Nudge.at_the_end
+    some(rate) if elsewhere + (2 - tiles_kept(rate, stall.rate(line))) > 2 => :too_many_changes
+    some(_) => :moved
+  }
+
+  claim if result is :moved { @shown_rate(line, stall) == wanted } else { self == old self }
+  claim @cursor == old @cursor
+
+  // No rate goes the wrong way, and only the one under the cursor changes at all.
+  claim every coin: Coin {
+    (before, after) = ((old self).shown_rate(coin, stall), @shown_rate(coin, stall))
+    after == before or coin == line and direction.leads(before, after)
+  }
+
   handed_in = @cursor.handed_in
-  next = next_rate(@shown_rate(stall), direction, stall.rate(handed_in)) else return :at_the_end
+  shown = @shown_rate(handed_in, stall)
+  next = next_rate(shown, direction, stall.rate(handed_in)) else return :at_the_end
 
   var changes = @changes.filter(change => change.slot.handed_in != handed_in)
   for (side, tile) in [(Side.takes, next.takes), (Side.pays, next.pays)] {
@@ -55,8 +74,8 @@ pub fn ChalkDraft.nudge(edit self, direction: Direction, stall: Stall) -> Nudge 
   :moved
 }
 
-fn ChalkDraft.shown_rate(self, stall: Stall) -> Rate {
+fn ChalkDraft.shown_rate(self, handed_in: Coin, stall: Stall) -> Rate {
   var shown = copy stall
   moves.chalk(edit shown, @changes)
-  shown.rate(@cursor.handed_in)
+  shown.rate(handed_in)
 }
