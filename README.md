@@ -19,9 +19,11 @@ A stall takes the whole purse, rounds down, and never pays more than its till ho
 
 | Key | Move | Then |
 |-|-|-|
-| `c` | Change one or two tiles | Choose a tile with the arrows or `a` to `e`, type `1` to `9`, and press Enter. |
+| `c` | Change one or two tiles | Choose a tile with the arrows or `a` to `e`, type `1` to `9` or nudge its rate with `+` and `-`, and press Enter. |
 | `w` | Walk a purse through up to four trades at your rivals' stalls | Type the coins in order, as in `aca` for Ant, Cod, Ant, and press Enter. The purse starts at its best size, the arrows change it, and `f` restores it. |
 | `p` | Pass | |
+
+While you chalk, `+` or `=` nudges the rate under the cursor to the next more generous rate that tiles can make, and `-` to the next stingier. A nudge keeps as many of the posted tiles as it can, so nudging back brings them back. It often changes both of a rate's tiles, and is refused if that would make more than two this turn.
 
 Backspace undoes, Escape cancels, Space hurries a rival, `?` shows the rules and `q` quits.
 
@@ -48,6 +50,7 @@ It names the coins only while you chalk in a one-player game. Both rivals are ju
 - A traveler takes the route of up to three trades that pays the most. A tie goes to the shortest, and then by the order of play. They move on just when every route would lose over a quarter.
 - New tiles and passes are always accepted. A walk is accepted just when it makes one to four trades at rivals' stalls, the walker's till covers the purse and any tip, and the purse doesn't come back empty. A move that's refused changes nothing, and the reason that's worked out for refusing a walk is true.
 - The tiles that were chosen are the ones posted: at most two, all on the mover's slate. A pass changes nothing, and no move changes both tiles and tills.
+- A nudge sets the rate under the cursor to the nearest that tiles can make in its direction, compared exactly, and never moves it the other way. It uses the pair that keeps most of the posted tiles, and then the smallest, and leaves the cursor and the other rates alone. It changes nothing just when there's no further rate, or that pair would make more than two changes.
 - A walk changes your till's worth by just the profit that was worked out beforehand. A profitable loop leaves you more of its coin, and no less of any other. A route's best purse makes the most of any that's allowed.
 - Changers and travelers come in order, the queue holds the next three travelers or all that are left, and the game's record of its turns accounts for every change in the square.
 - A forecast visit goes by the same rules as a real one, and the route worked out for a traveler through your stall is the best that calls there.
@@ -60,7 +63,7 @@ It names the coins only while you chalk in a one-player game. Both rivals are ju
 The proofs stop at the rules, and cover no key and nothing that's drawn. They're about calls that return, so they don't rule out a panic. They take as given the simple lookups of a stall, a rate and a till's count.
 
 ## What's only tested
-- **What the screen reports.** Random days of 24 turns are played on a separate model of the rules, and compared with the game turn by turn. The screen is compared with the model too, row by row: the slates, the travelers, the news, the preview of a move, the lookout's warnings and answers, the closing screen and the tally. Rounds with the longest possible numbers check that 80 columns cut nothing off.
+- **What the screen reports.** Random days of 24 turns are played on a separate model of the rules, and compared with the game turn by turn. The screen is compared with the model too, row by row: the slates, the travelers, the news, the preview of a move, the lookout's warnings and answers, the closing screen and the tally. So are the screen after random nudges, and the tiles that Enter then posts. Rounds with the longest possible numbers check that 80 columns cut nothing off.
 - **The rest of the interface,** by examples: the keys, the lineups, the rivals' pauses, when a warning names a loop's coins and which they are, that a new day has new asks, and which reason is given when a walk is refused for several. Undoing a trade is also tested on random squares. Of colors and styles, only the cursor, the mover's border and the slates' red warnings are tested.
 - **The deal and the computer's play,** including that a day opens with no profitable loop, and that a rival's move is always allowed.
 
