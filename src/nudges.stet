@@ -56,6 +56,7 @@ spec fn is_ordered_exactly(a: Rate, b: Rate) -> Bool {
 proof fn nothing_is_rounded(a: Rate, b: Rate) {
   claim is_ordered_exactly(a, b)
 
+  // Neither division leaves a remainder.
   prove a.owed_for(exact_purse) * a.takes == exact_purse * a.pays by { cases a.takes }
   prove b.owed_for(exact_purse) * b.takes == exact_purse * b.pays by { cases b.takes }
 }

@@ -20,10 +20,6 @@ pub fn all_rates(paid_in: Coin) -> List<Rate> {
 
   var rates = List<Rate>()
   for takes in 1..10 {
-    invariant every rate: Rate {
-      rates.has(rate) == (rate.paid_in == paid_in and rate.takes < takes)
-    }
-
     for pays in 1..10 {
       invariant every rate: Rate {
         is_done = rate.takes < takes or rate.takes == takes and rate.pays < pays
