@@ -45,22 +45,31 @@ It names the coins only while you chalk in a one-player game. Both rivals are ju
 **It keeps a tally.** On the closing screen, `l` splits each changer's gain five ways: travelers, their own loops, their other walks, rivals' loops and rivals' other walks. It also shows the total, and the asks that each person used. Escape goes back.
 
 ## What's proved
-- An exchange pays the posted rate rounded down, or all that the till holds if that's less. A route pays what its exchanges pay one after another, and each finds its till as the earlier ones left it.
-- No turn makes or loses a coin, apart from those that its traveler brings and takes away. A visit or a walk changes each stall's till by just the trades made there and its share of any tip. A walker's till pays the purse and any tip, and gets what comes home.
-- A traveler takes the route of up to three trades that pays the most. A tie goes to the shortest, and then by the order of play. They move on just when every route would lose over a quarter.
-- New tiles and passes are always accepted. A walk is accepted just when it makes one to four trades at rivals' stalls, the walker's till covers the purse and any tip, and the purse doesn't come back empty. A move that's refused changes nothing, and the reason that's worked out for refusing a walk is true.
-- The tiles that were chosen are the ones posted: at most two, all on the mover's slate. A pass changes nothing, and no move changes both tiles and tills.
-- A nudge sets the rate under the cursor to the nearest that tiles can make in its direction, compared exactly, and never moves it the other way. It uses the pair that keeps most of the posted tiles, and then the smallest, and leaves the cursor and the other rates alone. It changes nothing just when there's no further rate, or that pair would make more than two changes.
-- A walk changes your till's worth by just the profit that was worked out beforehand. A profitable loop leaves you more of its coin, and no less of any other. A route's best purse makes the most of any that's allowed.
-- Changers and travelers come in order, the queue holds the next three travelers or all that are left, and the game's record of its turns accounts for every change in the square.
-- A forecast visit goes by the same rules as a real one, and the route worked out for a traveler through your stall is the best that calls there.
-- The richest tills win. The missed loop was one that the mover could have walked at a profit on that turn, and they walked no loop as good. No other missed loop would have made more, by any route or purse that's allowed, and none on an earlier turn as much.
-- A loop that the lookout finds can be walked on that turn, for just the marks worked out, and no loop makes more. A tie goes to the shortest, then by the order of play, then by starting coin, and then to the smallest purse. When it finds none, no loop is profitable.
-- The same holds for each warning, on the square that the move and its traveler leave, and the change that's worked out for the mover's till is exact. A move that's allowed gets one warning for each rival with a turn left, soonest first.
-- An ask leaves the game as it was, and a warning only reads it. Each changer starts with three asks. A turn's first ask uses one of the mover's, or is refused if they have none, and after one is used the rest of that turn's are free.
-- Each changer's five figures in the tally add up to the change in their till's worth since the day opened. Which of the five a mark goes under is only tested.
+The proofs cover the rules, but not the keys or anything that's drawn. They don't rule out a panic, and they take as given the simple lookups of a stall, a rate and a till's count.
 
-The proofs stop at the rules, and cover no key and nothing that's drawn. They're about calls that return, so they don't rule out a panic. They take as given the simple lookups of a stall, a rate and a till's count.
+**Trades and travelers**
+- An exchange pays the posted rate rounded down, or all that the till holds if that's less. A route pays what its exchanges pay one after another, and each finds its till as the earlier ones left it.
+- No turn makes or loses a coin, apart from those that its traveler brings and takes away. A traveler or a walk changes each stall's till by just the trades made there and its share of any tip. A walker's till pays the purse and any tip, and gets what comes home.
+- A traveler takes the route of up to three trades that pays the most. A tie goes to the shortest, and then to the stalls that come first in the order of play. A traveler moves on if every route would lose over a quarter of their purse's worth, and otherwise trades.
+- The routes worked out for the waiting travelers follow the same rules, supposing that everyone passes until they arrive. The route worked out for a traveler through your stall pays the most of any that calls there.
+
+**Turns and moves**
+- Changers and travelers come in order, and the queue holds the next three travelers, or all that are left. Nothing changes in the square but by a turn's move or its traveler.
+- A pass, or a change of one or two tiles, is always accepted. A pass changes nothing. Posting changes just the chosen tiles, all on the mover's slate, and no till. Choosing tiles by typing, and undoing them, are only tested.
+- A nudge sets the rate under the cursor to the nearest that tiles can make in its direction, compared exactly, and never moves it the other way. It uses the pair that keeps most of the posted tiles, and then the smallest, and leaves the cursor and the other rates alone. It's refused only if there's no further rate, or if that pair would make more than two changed tiles.
+- A walk is accepted if it makes one to four trades at rivals' stalls, the walker's till covers the purse and any tip, and the purse doesn't come back empty. Any other walk is refused, for a reason that's true. A refused walk or nudge changes nothing.
+- A walk changes no tile, and changes your till's worth by just the profit that was worked out beforehand. A profitable loop leaves you more of its coin, and no less of any other. A route's best purse makes the most of any that's allowed.
+
+**The lookout**
+- A loop that the lookout finds can be walked on that turn, for just the marks worked out, and no loop makes more. A tie goes to the shortest, then by the order of play, then by starting coin, and then to the smallest purse. When it finds none, no loop is profitable.
+- A move that's allowed gets one warning for each rival with a turn left, soonest first. It gives that rival's best loop on the square that the move and its traveler leave, and exactly what that loop would do to your till. That's no limit on your loss: another loop, or a walk that isn't a loop, may cost you more.
+- Asks and warnings change no slate, till, traveler or turn.
+- Each changer starts with three asks. A turn's first ask counts as one that the mover has used, or is refused if they have none left. Once one is used, the rest of that turn's are free. Working out how many are left is only tested.
+
+**Closing**
+- The richest tills win.
+- The missed loop is one that its changer could have walked at a profit on that turn, and they walked no loop as good. No other missed loop would have made more, and none on an earlier turn as much.
+- Each changer's five figures in the tally add up to the change in their till's worth since the day opened. Which of the five a mark goes under is only tested.
 
 ## What's only tested
 - **What the screen reports.** Random days of 24 turns are played on a separate model of the rules, and compared with the game turn by turn. The screen is compared with the model too, row by row: the slates, the travelers, the news, the preview of a move, the lookout's warnings and answers, the closing screen and the tally. So are the screen after random nudges, and the tiles that Enter then posts. Rounds with the longest possible numbers check that 80 columns cut nothing off.
