@@ -1,4 +1,4 @@
-// Nudges at the keyboard, on day 7.
+// Chalking at the keyboard, on day 7 unless a test names another.
 import ./testers { Tester, backspace, escape, right, rows_of }
 
 const no_further = "can go no further"
@@ -106,4 +106,29 @@ test "the nudge keys do nothing on other screens" {
 test "the chalking screen names the nudge keys" {
   var tester = Tester("1")
   expect tester.press("c").contains("+ (or =) and - nudge ─")
+}
+
+// The traveler's route through the mover's stall, once three people have passed this many turns.
+fn bid_row(day: u32, passes: Size, keys: Str, traveler: Str) -> Text? {
+  var tester = Tester("3", day)
+  rows = rows_of(tester.press("p".repeat(passes) + keys))
+  row = try rows.last_where(row => row.starts_with(traveler))
+  row.trim_prefix("{traveler} ")
+}
+
+test "a row names the till that runs dry, however generous the rate" {
+  expect bid_row(20, 12, each("c", "cb19"), "Baker")
+    == "9 Doe Mira→ 12 Bee Mira→ 1 Ant Mira runs dry"
+  expect bid_row(13, 3, "c", "Ferryman") == "11 Elk Mira→ 10 Ant Mira runs dry"
+}
+
+test "a row names the last till that runs dry, which may be a rival's" {
+  expect bid_row(8, 3, "c", "Smuggler") == "9 Elk Mira→ 13 Bee Pia→ 15 Ant Pia runs dry"
+  expect bid_row(51, 7, "c", "Knight") == "13 Elk Otto→ 14 Bee Pia→ 16 Ant Pia runs dry"
+}
+
+test "a dry till goes unnamed before the mover's last trade, or on a route that wins" {
+  expect bid_row(4, 0, "c", "Shepherd") == "14 Elk Pia→ 30 Ant Mira→ 18 Cod Pia→ 15 Doe loses a tie"
+  expect bid_row(6, 0, "c", "Drover") == "10 Ant Otto→ 5 Cod Mira→ 3 Elk too stingy"
+  expect bid_row(1, 2, "c", "Shepherd") == "12 Cod Pia→ 13 Bee wins"
 }

@@ -14,8 +14,8 @@ pub const ctrl_h = "\x08"
 
 pub data Tester { app: App, session: ui.Session }
 
-pub fn Tester.new(title_key: Str = "1") -> Tester {
-  var tester = Tester { app: App(7), session: ui.Session.new((80, 24)) }
+pub fn Tester.new(title_key: Str = "1", day: u32 = 7) -> Tester {
+  var tester = Tester { app: App(day), session: ui.Session.new((80, 24)) }
   _ = tester.press(title_key)
   tester
 }
