@@ -36,11 +36,12 @@ pub fn show(edit app: App, draft: ChalkDraft) {
 
 fn bid(visit: Forecast, changer: Changer) -> Phrase {
   offer = visit.bid(changer) else return faint("has none")
-  standing = match visit.taken {
-    none => faint("too stingy")
-    some(taken) if taken.route.has(changer) => bold("wins")
-    some(taken) if taken.pays == offer.pays => faint("loses a tie")
-    some(taken) => faint("beaten by {taken.pays.count - offer.pays.count}")
+  standing = match visit.standing(offer, changer) {
+    :wins => bold("wins")
+    :runs_dry(owner) => faint("{owner.title} runs dry")
+    :too_stingy => faint("too stingy")
+    :loses_a_tie => faint("loses a tie")
+    :beaten_by(count) => faint("beaten by {count}")
   }
 
   journey(visit.before, visit.traveler.purse, offer.route) + plain("  ") + standing

@@ -51,3 +51,44 @@ pub fn Forecast.bid(self, changer: Changer) -> Offer? {
   offers = routes.map(route => Offer { route, pays: @before.quote(@traveler.purse, route) })
   offers.filter(offer => offer.pays.coin == @traveler.needs).min_by(offer => -offer.pays.count)
 }
+
+// How a bid fares with its traveler. The last three blame the changer's rate.
+pub type Standing = wins | runs_dry(Changer) | too_stingy | loses_a_tie | beaten_by(Int)
+
+// The till at this trade of the route holds less than its rate owes, after rounding.
+spec fn Forecast.falls_short(self, route: [Changer], at: Int) -> Bool {
+  changer = route.get(at) else return false
+  (purse, earlier) = (@traveler.purse, route[..at])
+  rate = @before.stall(changer).rate(@before.coin_after(purse.coin, earlier))
+  @before.stock_after(purse, earlier, changer, rate.paid_in)
+    < @before.count_after(purse, earlier) * rate.pays / rate.takes
+}
+
+pub fn Forecast.standing(self, bid: Offer, changer: Changer) -> Standing {
+  require bid.route.has(changer)
+  spec route = bid.route
+  claim (result is :wins) == (@taken is some(taken) and taken.route.has(changer))
+
+  // No rate is blamed if a till falls short at or after the changer's last trade.
+  claim if result is :too_stingy | :loses_a_tie | :beaten_by(_) {
+    every at in 0..route.size {
+      if @falls_short(route, at) { route[at + 1..].has(changer) }
+    }
+  }
+
+  // A till that's named does fall short there, and is the last that does.
+  claim if result is :runs_dry(named) {
+    any at in 0..route.size {
+      route[at] == named and @falls_short(route, at) and every later in at + 1..route.size {
+        route[later] != changer and not @falls_short(route, later)
+      }
+    }
+  }
+
+  match @taken {
+    none => :too_stingy
+    some(taken) if taken.route.has(changer) => :wins
+    some(taken) if taken.pays == bid.pays => :loses_a_tie
+    some(taken) => :beaten_by(taken.pays.count - bid.pays.count)
+  }
+}

@@ -229,6 +229,20 @@ fn next_trades(turn: ModelTurn, outing: Outing) -> Text {
   text
 }
 
+// The last stall that pays less than it owes, from the mover's last trade on.
+fn dry_stall(model: Model, outing: Outing, mover: Int) -> Int? {
+  var dry: Int? = none, count = outing.count, coin = outing.coin
+  for at, stall in outing.route {
+    line = 5 * stall + coin
+    (paid, paid_in) = model.quote(outing.count, outing.coin, outing.route[..at + 1])
+    if stall == mover { dry = none }
+    if (paid + 1) * model.takes[line] <= count * model.pays[line] { dry = stall }
+    (count, coin) = (paid, paid_in)
+  }
+
+  dry
+}
+
 // The traveler's best route through the stall, and how that stands against the one they'd take.
 fn bid(model: Model, traveler: Traveler, taken: [Int], stall: Int) -> Text {
   (count, coin) = (traveler.purse.count, Int(traveler.purse.coin))
@@ -236,10 +250,12 @@ fn bid(model: Model, traveler: Traveler, taken: [Int], stall: Int) -> Text {
     .filter(route => route.has(stall) and model.quote(count, coin, route).1 == Int(traveler.needs))
   best = routes.min_by(route => -model.quote(count, coin, route).0) else return "has none"
   gap = model.quote(count, coin, taken).0 - model.quote(count, coin, best).0
-  standing: Text = if taken.is_empty() {
-    "too stingy"
-  } else if taken == best {
+  standing: Text = if taken == best {
     "wins"
+  } else if dry_stall(model, trip(traveler, best), stall) is some(dry) {
+    "{names[dry]} runs dry"
+  } else if taken.is_empty() {
+    "too stingy"
   } else if gap == 0 {
     "loses a tie"
   } else {
