@@ -15,6 +15,7 @@
 9. Each changer's five figures in the tally add up to exactly their gain for the day.
 10. `+` never makes a rate stingier, and `-` never makes it more generous.
 11. After a nudge, the travelers' routes and the lookout's warning are those of the tiles that are shown, and Enter posts just those tiles.
+12. While chalking, a row never blames my rate when a till falls short at or after my last trade on its route, and never says that a till runs dry when it pays in full.
 
 ## Other rules
 - The deal fixes which coin each line of a slate pays, and only its tiles change. No two stalls make the same trade, and tiles never run out.

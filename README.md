@@ -25,6 +25,8 @@ A stall takes the whole purse, rounds down, and never pays more than its till ho
 
 While you chalk, `+` or `=` nudges the rate under the cursor to the next more generous rate that tiles can make, and `-` to the next stingier. A nudge keeps as many of the posted tiles as it can, so nudging back brings them back. It often changes both of a rate's tiles, and is refused if that would make more than two this turn.
 
+As you chalk, each traveler's best route through your stall is shown. It "wins", "loses a tie" or is "beaten by" some coins, or is "too stingy" if the traveler would move on. If it doesn't win, and a till can't pay what it owes at or after your last trade, the row names the last such till instead, as in "Mira runs dry".
+
 Backspace undoes, Escape cancels, Space hurries a rival, `?` shows the rules and `q` quits.
 
 After every turn, a traveler takes the best route of up to three trades, and tips 6 coins, shared among those trades. A traveler who would lose over a quarter of their purse's worth moves on instead. Your own walk costs the same tip, unless it's a loop, which ends in the coin that it began with.

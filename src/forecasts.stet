@@ -85,9 +85,16 @@ pub fn Forecast.standing(self, bid: Offer, changer: Changer) -> Standing {
     }
   }
 
+  if @taken is some(taken) and taken.route.has(changer) { return :wins }
+  for trade in reverse @before.trades(@traveler.purse, bid.route) {
+    if trade.runs_dry() { return :runs_dry(trade.changer) }
+
+    // A better rate here could make up for a till that ran dry earlier.
+    if trade.changer == changer { break }
+  }
+
   match @taken {
     none => :too_stingy
-    some(taken) if taken.route.has(changer) => :wins
     some(taken) if taken.pays == bid.pays => :loses_a_tie
     some(taken) => :beaten_by(taken.pays.count - bid.pays.count)
   }

@@ -76,8 +76,7 @@ pub fn squeezed(take phrase: Phrase, columns: Size) -> Phrase {
 
 // One row of a table of trades.
 pub fn receipt(trade: Trade) -> Phrase {
-  owed = trade.rate.owed_for(trade.handed_in.count)
   stall = plain("  {trade.changer.title.pad_end(6)}") + posted(trade.handed_in.coin, trade.rate)
   row = stall + amount(trade.handed_in, 10) + faint(" →") + amount(trade.paid, 8)
-  if trade.paid.count < owed { row + alarming("  not {owed}: the till runs dry") } else { row }
+  if trade.runs_dry() { row + alarming("  not {trade.owed()}: the till runs dry") } else { row }
 }

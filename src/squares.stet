@@ -116,6 +116,10 @@ pub fn Square.quote(self, purse: Purse, route: [Changer]) -> Purse {
 
 pub data Trade { changer: Changer, rate: Rate, handed_in: Purse, paid: Purse }
 
+pub fn Trade.owed(self) -> Int { @rate.owed_for(@handed_in.count) }
+
+pub fn Trade.runs_dry(self) -> Bool { @paid.count < @owed() }
+
 // A quote, trade by trade.
 pub fn Square.trades(self, purse: Purse, route: [Changer]) -> List<Trade> {
   claim result.size == route.size
