@@ -209,6 +209,32 @@ test "people and the computer share the turns as the title screen said" {
   expect tester.press(round).contains("Your turn, Mira") and tester.app.game.turns.size == 3
 }
 
+test "at a shared keyboard, a pass waits for Enter" {
+  var tester = Tester("3")
+  asking = tester.press("ppp")
+  expect asking.count(" · 750 ") == 3 and asking.contains("Pass, Mira?")
+  expect asking.lines().last() == "enter pass  escape cancel  ? rules  q quit"
+  for key in ["c", "w", "l"] { expect tester.press(key) == asking }
+  expect tester.press(escape).contains("Your turn, Mira. Asks left: 3.")
+
+  expect tester.press("p\r\r").contains("Your turn, Otto.")
+  expect tester.app.game.turns.map(turn => turn.traveler.title) == ["Drover"]
+}
+
+test "each of two people is asked before passing, and one person isn't" {
+  var pair = Tester("2"), alone = Tester(each("1", "h"))
+  expect pair.press("p").contains("Pass, Mira?") and pair.press("\rp").contains("Pass, Otto?")
+  expect alone.press("p").contains("Mira passes")
+}
+
+test "the question about passing waits behind the rules, and the one about quitting" {
+  (key, shown) = each(("?", "The rules"), ("q", "Leave the square?"))
+  var tester = Tester("3")
+  asking = tester.press("p")
+  expect tester.press("{key}\r").contains(shown)
+  expect tester.press(escape) == asking and tester.app.game.turns.is_empty()
+}
+
 test "each lineup has its own rivals" {
   (key, otto, pia) = each(
     ("1", "Otto the wary", "Pia the bold"),
