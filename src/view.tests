@@ -1,5 +1,5 @@
-import random
-import extra/tui { Color, Run }
+import random { Rng }
+import extra/tui { Color, Event, Run }
 import ./coins { Coin }
 import ./deals { Deal, deal }
 import ./games { Game }
@@ -167,11 +167,16 @@ test "Backspace works on a terminal that sends it as Ctrl-H" {
   expect tester.press("c5{ctrl_h}").contains("0 of 2 tiles changed")
 }
 
+// Any key that the screen listens for, but the one that leaves the game.
+fn random_key(tester: Tester, edit rng: Rng) -> Event {
+  events = tester.session.active_events().filter(event => event is not :key(:char('y'), _))
+  events[rng.below(events.size)]
+}
+
 test "both codes for Backspace do the same, on any screen" (seed: u16) {
   var with_delete = Tester("3"), with_ctrl_h = Tester("3"), rng = random.new(seed)
   for _ in 0..40 {
-    events = with_delete.session.active_events().filter(event => event is not :key(:char('y'), _))
-    event = events[rng.below(events.size)]
+    event = random_key(with_delete, edit rng)
     with_delete.session.send_event(event)
     with_ctrl_h.session.send_event(event)
 
@@ -235,6 +240,36 @@ test "the question about passing waits behind the rules, and the one about quitt
   expect tester.press(escape) == asking and tester.app.game.turns.is_empty()
 }
 
+test "at a shared keyboard only Enter ends a person's turn, and never two of them" (seed: u16) {
+  var tester = Tester(each("2", "3"), seed), rng = random.new(seed)
+  for _ in 0..100 {
+    (event, turns_before) = (random_key(tester, edit rng), tester.app.game.turns.size)
+    for _ in 0..rng.between(1, 3) { tester.session.send_event(event) }
+    _ = tester.press("")
+
+    played = tester.app.game.turns[turns_before..]
+    by_people = played.count(turn => tester.app.player(turn.mover) is :person)
+    expect by_people <= if event is :key(:enter, _) { 1 } else { 0 }
+    if tester.app.game.is_over() { break }
+  }
+}
+
+test "a pass that's cancelled changes nothing, whatever was typed meanwhile" (seed: u16) {
+  ignored = ["p", "c", "w", "l", "a", "f", "n", "y", "1", "+", "-", " ", up, backspace]
+  var tester = Tester(each("2", "3"), seed), rng = random.new(seed)
+  for _ in 0..60 {
+    (screen, before) = (tester.press(""), tester.app)
+    if screen.contains("p pass") {
+      asking = tester.press("p")
+      expect asking.contains("Pass, {before.game.mover().title}?")
+      for key in rng.sample(ignored, rng.below(4)) { expect tester.press(key) == asking }
+      expect tester.press(escape) == screen and tester.app == before
+    }
+
+    tester.session.send_event(random_key(tester, edit rng))
+  }
+}
+
 test "each lineup has its own rivals" {
   (key, otto, pia) = each(
     ("1", "Otto the wary", "Pia the bold"),
@@ -291,8 +326,7 @@ test "random keys never leave a line that's cut off" (seed: u16) {
   var tester = Tester("3"), rng = random.new(seed)
   tester.app.game = Game(deal(seed))
   for _ in 0..200 {
-    events = tester.session.active_events().filter(event => event is not :key(:char('y'), _))
-    tester.session.send_event(events[rng.below(events.size)])
+    tester.session.send_event(random_key(tester, edit rng))
     expect not tester.press("").replace("slates…", "").contains("…")
   }
 }
