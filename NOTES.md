@@ -16,6 +16,7 @@
 10. `+` never makes a rate stingier, and `-` never makes it more generous.
 11. After a nudge, the travelers' routes and the lookout's warning are those of the tiles that are shown, and Enter posts just those tiles.
 12. While chalking, a row never blames my rate when a till falls short at or after my last trade on its route, and never says that a till runs dry when it pays in full.
+13. At a shared keyboard, no number of presses of `p` alone ends a turn, and a cancelled pass changes nothing.
 
 ## Other rules
 - The deal fixes which coin each line of a slate pays, and only its tiles change. No two stalls make the same trade, and tiles never run out.
@@ -29,6 +30,7 @@
 - A walk that's being planned starts with all of the till's coin. If no purse is allowed on its route, it keeps the purse that it had before the last trade.
 - A nudge starts from the rate that's shown, and compares rates exactly, as coins paid for each coin taken. Of the pairs of tiles that make the new rate, it uses the one that keeps most of the line's posted tiles in their places, and then the smallest. The cursor stays on its tile.
 - A nudge past the most generous rate or the stingiest changes nothing, and says so. So does one that would make a third changed tile.
+- After a cancelled pass, the lookout's answer is still beside the prompt, if it was there before.
 - Ctrl-H counts as Backspace.
 - Loops are compared by their profit in marks. Of those that tie, the best is the shortest, then the one whose stalls come first in the order of play, then by starting coin from Ant to Elk, then the smallest purse.
 - A loop is missed when a changer could have walked it on their own turn, and didn't walk a loop that made as much. It counts in full, even if the lookout showed it, or they made more by a walk that wasn't a loop. Of missed loops that tie, the earliest is shown.

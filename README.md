@@ -21,7 +21,7 @@ A stall takes the whole purse, rounds down, and never pays more than its till ho
 |-|-|-|
 | `c` | Change one or two tiles | Choose a tile with the arrows or `a` to `e`, type `1` to `9` or nudge its rate with `+` and `-`, and press Enter. |
 | `w` | Walk a purse through up to four trades at your rivals' stalls | Type the coins in order, as in `aca` for Ant, Cod, Ant, and press Enter. The purse starts at its best size, the arrows change it, and `f` restores it. |
-| `p` | Pass | |
+| `p` | Pass | With two or three people, it asks first: Enter passes, and Escape goes back. With one, it passes at once. |
 
 While you chalk, `+` or `=` nudges the rate under the cursor to the next more generous rate that tiles can make, and `-` to the next stingier. A nudge keeps as many of the posted tiles as it can, so nudging back brings them back. It often changes both of a rate's tiles, and is refused if that would make more than two this turn.
 

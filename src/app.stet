@@ -30,7 +30,7 @@ table players(lineup: Lineup) -> [Player; 3] {
 pub type Screen = title | market | reckoning(Miss?) | tally
 
 // How far a person has got with their move.
-pub type Mode = choosing | chalking(ChalkDraft) | packing | walking(WalkDraft)
+pub type Mode = choosing | chalking(ChalkDraft) | packing | walking(WalkDraft) | passing
 
 // `notice` says why the last key was refused or found nothing, or is empty.
 pub data App {
@@ -85,6 +85,16 @@ pub fn App.post(edit self, draft: ChalkDraft) {
     @play(:chalk(draft.changes))
   }
 }
+
+// At a shared keyboard it only asks, since a doubled key would pass the next person's turn too. It
+// leaves the notice alone, so that a cancelled pass doesn't lose the lookout's answer.
+pub fn App.request_pass(edit self) {
+  claim if old @lineup is :pair | :trio { self == App { ..old self, mode: :passing } }
+
+  if @has_one_person() { @play(:pass) } else { @mode = :passing }
+}
+
+pub fn App.cancel_pass(edit self) { @mode = :choosing }
 
 pub fn App.ask_lookout(edit self) {
   claim @game == old @game

@@ -1,5 +1,5 @@
 // Chalking at the keyboard, on day 7 unless a test names another.
-import ./testers { Tester, backspace, escape, right, rows_of }
+import ./testers { Tester, backspace, escape, pass, right, rows_of }
 
 const no_further = "can go no further"
 
@@ -89,13 +89,13 @@ test "a nudge that would change a third tile is refused whole, until one is put 
 
 test "a nudge of one tile may follow a tile in another rate" {
   var tester = Tester("3")
-  expect tester.press("cb1\rpp").contains("[1]Bee→[9]Ant")
+  expect tester.press("cb1\r{pass}{pass}").contains("[1]Bee→[9]Ant")
   screen = tester.press("c6b--\r")
   expect screen.contains("Mira chalks [6]Ant→[3]Elk (116%) and [1]Bee→[7]Ant (525%)")
 }
 
 test "the nudge keys do nothing on other screens" {
-  day = "3{"p".repeat(24)}"
+  day = "3{pass.repeat(24)}"
   paths: List<Text> = ["", "1", "1p", "1w", "1wab", "1c?", "1cq", day, "{day}\r", "{day}\rl"]
   var tester = Tester(each(paths))
   (screen, mode, game) = (tester.press(""), tester.app.mode, tester.app.game)
@@ -111,7 +111,7 @@ test "the chalking screen names the nudge keys" {
 // The traveler's route through the mover's stall, once three people have passed this many turns.
 fn bid_row(day: u32, passes: Size, keys: Str, traveler: Str) -> Text? {
   var tester = Tester("3", day)
-  rows = rows_of(tester.press("p".repeat(passes) + keys))
+  rows = rows_of(tester.press(pass.repeat(passes) + keys))
   row = try rows.last_where(row => row.starts_with(traveler))
   row.trim_prefix("{traveler} ")
 }

@@ -2,7 +2,7 @@
 import ./asks { Asks }
 import ./deals { Deal, deal }
 import ./games { Game }
-import ./testers { Tester, backspace, down, escape, rows_of }
+import ./testers { Tester, backspace, down, escape, pass, rows_of }
 
 // All that the lookout says after these keys, with its rows joined.
 fn Tester.warning_after(edit self, keys: Str) -> Text {
@@ -43,7 +43,7 @@ test "a walk's warning gives the soonest rival first, and goes when the walk isn
 
 test "a walk's warning names no coins, even in a one-player game" {
   var tester = Tester("3")
-  _ = tester.press("c85\rpp")
+  _ = tester.press("c85\r{pass}{pass}")
   with_three = tester.warning_after("wab")
   tester.app.lineup = :solo
   expect with_three.contains("Otto's loop") and tester.warning_after("") == with_three
@@ -51,10 +51,10 @@ test "a walk's warning names no coins, even in a one-player game" {
 
 test "in the last round, the warning leaves out the rivals who have had their turn" {
   var tester = Tester("3")
-  expect tester.warning_after("c85\r{"p".repeat(20)}c")
+  expect tester.warning_after("c85\r{pass.repeat(20)}c")
     == "Otto's loop +7, -7 to Mira. Pia has no profitable loop."
-  expect tester.warning_after("{escape}pc") == "Pia has no profitable loop."
-  expect tester.warning_after("{escape}pc") == "No rival has a turn left."
+  expect tester.warning_after("{escape}{pass}c") == "Pia has no profitable loop."
+  expect tester.warning_after("{escape}{pass}c") == "No rival has a turn left."
 }
 
 test "an ask opens the best loop as a planned walk, and asking again that turn is free" {
@@ -83,7 +83,7 @@ test "a loop that was asked for can be changed like one that was typed" {
 test "a loop that's shown and not walked is still missed" {
   var tester = Tester("3")
   tester.app.game = Game(Deal { ..deal(7), travelers: deal(7).travelers[..2] })
-  expect tester.press("c85\rl{escape}p\r").contains("Otto could have set out with 17 Elk")
+  expect tester.press("c85\rl{escape}{pass}\r").contains("Otto could have set out with 17 Elk")
 }
 
 fn Tester.prompt_after(edit self, keys: Str) -> Text { rows_of(@press(keys)).last_items(2)[0] }
@@ -94,11 +94,11 @@ test "an ask that finds nothing is still used, and each person has three" {
     answer = "Your turn, Mira. Asks left: {left}. The lookout sees no profitable loop."
     expect tester.prompt_after("l") == answer
     expect tester.prompt_after("l") == answer
-    expect tester.prompt_after("ppp") == "Your turn, Mira. Asks left: {left}."
+    expect tester.prompt_after(pass.repeat(3)) == "Your turn, Mira. Asks left: {left}."
   }
 
   expect tester.prompt_after("l") == "Your turn, Mira. Asks left: 0. You have no asks left."
-  expect tester.prompt_after("p") == "Your turn, Otto. Asks left: 3."
+  expect tester.prompt_after(pass) == "Your turn, Otto. Asks left: 3."
 }
 
 test "the lookout can be asked only while a person is choosing a move" {
@@ -109,7 +109,7 @@ test "the lookout can be asked only while a person is choosing a move" {
 
 test "the tally opens from the closing screen, and the next day has new asks" {
   var tester = Tester("3")
-  closing = tester.press("c85\rl{escape}l{escape}l\rwab\r{"p".repeat(21)}\r")
+  closing = tester.press("c85\rl{escape}l{escape}l\rwab\r{pass.repeat(21)}\r")
   expect rows_of(tester.press("l"))[1..7] == [
     "Rivals'",
     "Own Other Rivals' other",
@@ -120,7 +120,7 @@ test "the tally opens from the closing screen, and the next day has new asks" {
   ]
 
   expect tester.press(escape) == closing
-  screen = tester.press("n3p")
+  screen = tester.press("n3{pass}")
   expect screen.contains("day 8") and screen.contains("Your turn, Otto. Asks left: 3.")
 }
 
@@ -135,7 +135,7 @@ test "the key help offers the lookout on a person's turn and at closing" {
   var tester = Tester("3")
   expect tester.press("").lines().last()
     == "c change tiles  w walk a purse  p pass  l lookout: find a loop  ? rules  q quit"
-  expect tester.press("{"p".repeat(24)}\r").lines().last()
+  expect tester.press("{pass.repeat(24)}\r").lines().last()
     == "n next market day  l lookout's tally  ? rules  q quit"
   expect tester.press("l").lines().last() == "escape back  ? rules  q quit"
 }

@@ -6,7 +6,7 @@ import ./model {
   Loop, Model, ModelDay, ModelTurn, Outing, every_route, model_of, outing_of, random_day, worths,
 }
 import ./moves { Changes }
-import ./testers { Tester, escape, purse_keys, right, rows_of }
+import ./testers { Tester, escape, pass, purse_keys, right, rows_of }
 import ./travelers { Traveler }
 
 const names = ["Mira", "Otto", "Pia"]
@@ -143,7 +143,7 @@ fn open_market(day: ModelDay) -> Tester {
 }
 
 fn play(edit tester: Tester, turn: ModelTurn) -> List<Text> {
-  rows_of(tester.press(draft_keys(turn).map(keys => keys + "\r") else "p"))
+  rows_of(tester.press(draft_keys(turn).map(keys => keys + "\r") else pass))
 }
 
 // Leaves out the last row, which lists the keys.

@@ -12,6 +12,9 @@ pub const escape = "\x1b"
 pub const backspace = "\x7f"
 pub const ctrl_h = "\x08"
 
+// With two or three people. One person passes by `p` alone.
+pub const pass = "p\r"
+
 pub data Tester { app: App, session: ui.Session }
 
 pub fn Tester.new(title_key: Str = "1", day: u32 = 7) -> Tester {

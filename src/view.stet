@@ -74,6 +74,7 @@ fn market(edit app: App) {
     :chalking(draft) => lower_panel(chalk_view.title, () => chalk_view.show(edit app, draft))
     :packing => lower_panel("Walk a purse", () => walk_view.pack_purse(edit app))
     :walking(draft) => lower_panel(walk_view.plan_title, () => walk_view.plan(edit app, draft))
+    :passing => lower_panel("In the square", () => confirm_pass(edit app))
   }
 }
 
@@ -101,8 +102,15 @@ fn choose(edit app: App) {
   line(bold("Your turn, {mover.title}.") + asks_left + alarming(app.notice))
   if ui.is_pressed(:char('c'), help: "change tiles") { app.enter(:chalking(ChalkDraft {})) }
   if ui.is_pressed(:char('w'), help: "walk a purse") { app.enter(:packing) }
-  if ui.is_pressed(:char('p'), help: "pass") { app.play(:pass) }
+  if ui.is_pressed(:char('p'), help: "pass") { app.request_pass() }
   if ui.is_pressed(:char('l'), help: "lookout: find a loop") { app.ask_lookout() }
+}
+
+fn confirm_pass(edit app: App) {
+  news.show(app.game.turns)
+  line(bold("Pass, {app.game.mover().title}?"))
+  if ui.is_pressed(:enter, help: "pass") { app.play(:pass) }
+  if ui.is_pressed(:escape, help: "cancel") { app.cancel_pass() }
 }
 
 fn wait_for_rival(edit app: App, temper: Temper) {

@@ -4,7 +4,7 @@ import ./coins { Coin }
 import ./deals { Deal, deal }
 import ./games { Game }
 import ./samples { fair_square, post, stock }
-import ./testers { Tester, backspace, ctrl_h, down, escape, left, purse_keys, right, up }
+import ./testers { Tester, backspace, ctrl_h, down, escape, left, pass, purse_keys, right, up }
 
 test "the board shows each slate, each till and the travelers' routes" {
   var tester = Tester()
@@ -37,7 +37,7 @@ test "just the empty tills and the rates over 100% are red" {
 test "the mover's slate has the bright border" {
   var tester = Tester("3")
   passes = each(0..3)
-  top_border = tester.frame_after("p".repeat(passes)).runs()[1]
+  top_border = tester.frame_after(pass.repeat(passes)).runs()[1]
   corners = top_border.flat_map(run => List.filled(run.text.count("╭"), run.style))
   expect corners.map(style => style.color == :cyan) == List.filled_by(3, at => at == passes)
 }
@@ -89,7 +89,9 @@ test "Backspace puts back only the rate under the cursor" {
 
 test "the cursor is on just one tile, of the mover's own slate" {
   var tester = Tester("3")
-  expect ui.highlighted_text(tester.frame_after("pcb{right}")) == "[4]"  // Otto's [7]Bee→[4]Elk
+
+  // Otto's [7]Bee→[4]Elk
+  expect ui.highlighted_text(tester.frame_after("{pass}cb{right}")) == "[4]"
 }
 
 test "typing the tiles that are already there isn't a move" {
@@ -209,7 +211,7 @@ test "a day may end in a tie, with no loop missed" {
 }
 
 test "people and the computer share the turns as the title screen said" {
-  (key, round) = each(("1", "p  "), ("2", "pp "), ("3", "ppp"), ("h", "p  "))
+  (key, round) = each(("1", "p  "), ("2", "p\rp\r "), ("3", "p\rp\rp\r"), ("h", "p  "))
   var tester = Tester(key)
   expect tester.press(round).contains("Your turn, Mira") and tester.app.game.turns.size == 3
 }
@@ -284,8 +286,8 @@ test "each lineup has its own rivals" {
 
 test "while a rival thinks, the travelers' marks are for the person who moves next" {
   var tester = Tester("2")
-  expect tester.press("p").contains("the marks it makes Otto")
-  expect tester.press("p").contains("the marks it makes Mira")
+  expect tester.press(pass).contains("the marks it makes Otto")
+  expect tester.press(pass).contains("the marks it makes Mira")
 }
 
 test "quitting asks first only while the market is open" {
@@ -300,8 +302,8 @@ test "quitting asks first only while the market is open" {
 
 test "a day has eight rounds, and then another can be played" {
   var tester = Tester("3")
-  expect tester.press("p".repeat(23)).contains("Round 8 of 8")
-  expect tester.press("p\r").contains("The tills are counted")
+  expect tester.press(pass.repeat(23)).contains("Round 8 of 8")
+  expect tester.press("{pass}\r").contains("The tills are counted")
   expect tester.press("n1").contains("Round 1 of 8, day 8")
 }
 
@@ -325,7 +327,7 @@ test "the rivals wait while the rules or the question about quitting are up" {
 test "random keys never leave a line that's cut off" (seed: u16) {
   var tester = Tester("3"), rng = random.new(seed)
   tester.app.game = Game(deal(seed))
-  for _ in 0..200 {
+  for _ in 0..350 {
     tester.session.send_event(random_key(tester, edit rng))
     expect not tester.press("").replace("slates…", "").contains("…")
   }
@@ -356,13 +358,13 @@ test "a day's number of ten digits doesn't run into the words beside it" {
 test "the news tells all of a long walk with large purses" {
   var tester = Tester("3")
   rounds: List<Text> = [
-    "pcd55\rp",
-    "pca55\rwdc{purse_keys(42, 200)}\r",
-    "ppwec{purse_keys(22, 200)}\r",
-    "ppp",
-    "pcc22\rp",
-    "ppp",
-    "ppp",
+    "{pass}cd55\r{pass}",
+    "{pass}ca55\rwdc{purse_keys(42, 200)}\r",
+    "{pass}{pass}wec{purse_keys(22, 200)}\r",
+    pass.repeat(3),
+    "{pass}cc22\r{pass}",
+    pass.repeat(3),
+    pass.repeat(3),
     "wdabec{purse_keys(102, 200)}\r",
   ]
   expect tester.press(rounds.join("")).contains(" Cod -573 ")
