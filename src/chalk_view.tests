@@ -34,7 +34,8 @@ test "a nudge keeps a posted tile if it can, and Backspace undoes it" {
   }
 
   screen = tester.press("")
-  expect from_scholar(screen) == 18 and screen.count("has no profitable loop.") == 2
+  expect from_scholar(screen) == 18 and screen.contains("Otto has no profitable loop.")
+  expect screen.contains("Pia has no profitable loop yet.")
   expect tester.press(backspace).contains("[8]Ant→[3]Elk")
 }
 

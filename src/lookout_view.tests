@@ -1,4 +1,4 @@
-// The lookout at the keyboard, on day 7.
+// The lookout at the keyboard, on day 7 unless a test names another.
 import ./asks { Asks }
 import ./deals { Deal, deal }
 import ./games { Game }
@@ -13,15 +13,29 @@ fn Tester.warning_after(edit self, keys: Str) -> Text {
   rows[first..rows.size - 2].join(" ").trim_prefix(heading)
 }
 
-const all_clear = "Otto has no profitable loop. Pia has no profitable loop."
+const all_clear = "Otto has no profitable loop. Pia has no profitable loop yet."
 
 test "the warning follows each key while chalking" {
   var tester = Tester("1")
   expect tester.warning_after("c") == all_clear
   expect tester.warning_after("85")
     == "Otto's loop +21, -40 to Mira. It goes Elk, Bee, Ant, Elk. "
-      + "Pia's loop +28, -42 to Mira. It goes Bee, Ant, Elk, Cod, Bee."
+      + "Pia may get +28, -42 to Mira. It goes Bee, Ant, Elk, Cod, Bee."
   expect tester.warning_after(backspace) == all_clear
+}
+
+test "the later rival isn't said to be harmless, since a loop may open before their turn" {
+  var tester = Tester("1", 77)
+  warning = tester.warning_after("cc++++\r  cb+++\r  cb++\r  cc+++++")
+  expect tester.press("\r  ").contains("Pia loops")
+  turn = tester.app.game.turns[11]
+  expect turn.after_move.worth(:mira) - turn.before.worth(:mira) == -60
+  expect warning.ends_with("Pia has no profitable loop yet.")
+}
+
+test "the only rival with a turn left is the next one, so their warning is sure" {
+  var tester = Tester("3")
+  expect tester.warning_after("{pass.repeat(22)}c") == "Pia has no profitable loop."
 }
 
 test "a loop's coins are named only in a one-player game" {
@@ -29,14 +43,15 @@ test "a loop's coins are named only in a one-player game" {
   (key, coins) = each(("1", named), ("h", named), ("2", ""), ("3", ""))
   var tester = Tester(key)
   expect tester.warning_after("cd34")
-    == "Otto's loop +12, -12 to Mira.{coins} Pia has no profitable loop."
+    == "Otto's loop +12, -12 to Mira.{coins} Pia has no profitable loop yet."
 }
 
 test "a walk's warning gives the soonest rival first, and goes when the walk isn't allowed" {
   var tester = Tester("3")
   expect tester.warning_after("c85\rwe") == ""
-  expect tester.warning_after("bae") == "Pia's loop +9, +10 to Otto. Mira has no profitable loop."
-  expect tester.warning_after("\rwab") == "Mira has no profitable loop. Otto's loop +14, 0 to Pia."
+  expect tester.warning_after("bae")
+    == "Pia's loop +9, +10 to Otto. Mira has no profitable loop yet."
+  expect tester.warning_after("\rwab") == "Mira has no profitable loop. Otto may get +14, 0 to Pia."
   expect tester.press("").contains("Set out with 3 Ant   Not a loop, so you'd tip 6 Ant: -19")
   expect tester.warning_after(down) == ""
 }
@@ -52,7 +67,7 @@ test "a walk's warning names no coins, even in a one-player game" {
 test "in the last round, the warning leaves out the rivals who have had their turn" {
   var tester = Tester("3")
   expect tester.warning_after("c85\r{pass.repeat(20)}c")
-    == "Otto's loop +7, -7 to Mira. Pia has no profitable loop."
+    == "Otto's loop +7, -7 to Mira. Pia has no profitable loop yet."
   expect tester.warning_after("{escape}{pass}c") == "Pia has no profitable loop."
   expect tester.warning_after("{escape}{pass}c") == "No rival has a turn left."
 }
@@ -65,7 +80,7 @@ test "an ask opens the best loop as a planned walk, and asking again that turn i
     "Pia [2]Elk→[3]Bee 17 Elk → 25 Bee",
     "Mira [7]Bee→[9]Ant 25 Bee → 32 Ant",
     "Mira [8]Ant→[5]Elk 32 Ant → 20 Elk",
-    "Lookout: Pia's loop +9, +10 to Otto. Mira has no profitable loop.",
+    "Lookout: Pia's loop +9, +10 to Otto. Mira has no profitable loop yet.",
   ]
 
   expect tester.press(escape).contains("Your turn, Otto. Asks left: 2.")

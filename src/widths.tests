@@ -83,6 +83,6 @@ test "the widest warnings fit, beside new tiles or a walk of four trades" {
   expect tester.press("").count("to Mira. It goes") == 2
 
   screen = tester.press("{escape}wabcdea")
-  expect screen.contains("Otto's loop +1775, -1730 to Mira. Pia's loop +1600, -1762 to Mira.")
+  expect screen.contains("Otto's loop +1775, -1730 to Mira. Pia may get +1600, -1762 to Mira.")
   expect screen.contains("You can't get Ant next.") and not screen.contains("…")
 }
