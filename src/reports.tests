@@ -190,6 +190,10 @@ fn receipts(model: Model, outing: Outing) -> List<Text> {
 fn lookout(coming: [ModelTurn]) -> List<Text> {
   (square, mover) = (coming[0].after, coming[0].mover)
   var said = coming[1..].first_items(2).map(later => warning(square, later.mover, mover))
+  if said.size == 2 {
+    said[1] = said[1].replace("'s loop", " may get").replace("loop.", "loop yet.")
+  }
+
   if said.is_empty() { said.push("No rival has a turn left.") }
   said[0] = "Lookout: {said[0]}"
   said
@@ -297,6 +301,22 @@ test "before a move is made, the screen tells what it would do" (seed: u32) {
     }
 
     tester.app.game.play(turn.move)
+  }
+}
+
+test "a warning that sounds sure is still true when that rival's turn comes" (seed: u32) {
+  day = random_day(seed)
+  var tester = open_market(day)
+  for at, turn in day.turns {
+    screen = tester.press(draft_keys(turn) else "c")
+    for later in day.turns[at + 1..].first_items(2) {
+      rival = names[later.mover]
+      guesses = ["{rival} may get ", "{rival} has no profitable loop yet."]
+      if guesses.any(guess => screen.contains(guess)) { continue }
+      expect screen.contains(warning(later.before, later.mover, turn.mover))
+    }
+
+    tester.app.play(turn.move)
   }
 }
 
