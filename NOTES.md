@@ -34,7 +34,7 @@
 - Ctrl-H counts as Backspace.
 - Loops are compared by their profit in marks. Of those that tie, the best is the shortest, then the one whose stalls come first in the order of play, then by starting coin from Ant to Elk, then the smallest purse.
 - A loop is missed when a changer could have walked it on their own turn, and didn't walk a loop that made as much. It counts in full, even if the lookout showed it, or they made more by a walk that wasn't a loop. Of missed loops that tie, the earliest is shown.
-- A warning judges both rivals on the square after the move and this turn's traveler, so the later rival's loop may have changed by their turn. With no tile changed, it judges a pass. A walk that isn't allowed gets no warning.
+- With no tile changed, a warning judges a pass. A walk that isn't allowed gets no warning.
 - A warning names a loop's coins only while chalking in a one-player game, and never beside a walk.
 - A loop that the lookout opens is like one that was typed: its purse follows the route until it's sized by hand.
 - An ask that finds no loop is still used. With none left, `l` gives the same answer whether or not there's a loop.

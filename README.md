@@ -40,7 +40,7 @@ To see the risk for yourself, deal day 7, press `1`, and type `c85`. The Drover'
 
     Lookout: Otto's loop +21, -40 to Mira. It goes Elk, Bee, Ant, Elk.
 
-It names the coins only while you chalk in a one-player game. Both rivals are judged on the same square, so the later one's loop may have changed by their turn.
+It names the coins only while you chalk in a one-player game. Both rivals are judged on the same square, but a move and a traveler come before the later one's turn. So that warning is only a guess, and reads "Pia may get +28, -42 to Mira." or "Pia has no profitable loop yet."
 
 **It finds.** When you're choosing a move, press `l` to ask for your own best loop. It opens as a planned walk, which you may walk, change or cancel. Each person has three asks a day, and one is used even if no loop is profitable. Asking again in the same turn is free. An ask costs no coins and no turn, and a loop that you're shown and don't walk still counts as missed.
 

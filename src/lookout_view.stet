@@ -34,9 +34,17 @@ pub fn warn_of_walk(app: App, walk: Walk) {
 
 fn no_turns_left() { line(bold(heading) + faint("No rival has a turn left.")) }
 
+// The later rival's figures are only a guess, since a move and a traveler come before their turn.
 fn figures(warning: Warning, mover: Changer) -> Phrase {
-  threat = warning.threat else return faint("{warning.rival.title} has no profitable loop.")
-  made = plain("{warning.rival.title}'s loop ") + gain(threat.find.profit)
+  rival = warning.rival.title
+  (no_loop, lead_in) = if warning.rival == mover.next() {
+    ("{rival} has no profitable loop.", "{rival}'s loop ")
+  } else {
+    ("{rival} has no profitable loop yet.", "{rival} may get ")
+  }
+
+  threat = warning.threat else return faint(no_loop)
+  made = plain(lead_in) + gain(threat.find.profit)
   made + plain(", ") + gain(threat.to_mover) + plain(" to {mover.title}.")
 }
 
