@@ -2,6 +2,8 @@
 import ./testers { Tester, backspace, escape, pass, right, rows_of }
 
 const no_further = "can go no further"
+const needs_both = "That nudge needs both tiles. Type one instead."
+const put_one_back = "Put one back before you change another."
 
 // The marks that the Scholar's visit would make the mover.
 fn from_scholar(screen: Str) -> Int? {
@@ -79,13 +81,27 @@ test "Enter posts a nudged rate, and the next person nudges their own" {
 }
 
 test "a nudge that would change a third tile is refused whole, until one is put back" {
+  (keys, reason) = each(("c5d", needs_both), ("c54d", put_one_back), ("c+d", put_one_back))
   var tester = Tester("1")
-  _ = tester.press(each("c5d", "c54d", "c+d"))
+  _ = tester.press(keys)
   before = tester.app.mode
   screen = tester.press("+")
-  expect screen.contains("[5]Doe→[6]Cod") and screen.contains("Put one back")
+  expect screen.contains("[5]Doe→[6]Cod") and screen.contains(reason)
   expect tester.app.mode == before
   expect tester.press("a{backspace}d+\r").contains("Mira chalks [4]Doe→[5]Cod (104%)  ")
+}
+
+test "with one change left, a nudge of both tiles says to type one instead" {
+  var tester = Tester("1")
+  refused = tester.press("c5d{each("+", "-")}")
+  expect refused.contains("[5]Doe→[6]Cod") and refused.contains(needs_both)
+  expect tester.press("{right}7").contains("[5]Doe→[7]Cod")
+
+  refused_again = tester.press("-")
+  expect refused_again.contains("[5]Doe→[7]Cod") and refused_again.contains(needs_both)
+
+  nudged = tester.press("+")
+  expect nudged.contains("[4]Doe→[6]Cod") and not nudged.contains(needs_both)
 }
 
 test "a nudge of one tile may follow a tile in another rate" {
