@@ -23,6 +23,9 @@ pub fn ChalkDraft.restore_rate(edit self) {
 // Sets the tile under the cursor, and moves to the rate's other tile, so that two digits type a
 // whole rate. Returns false if that would be one change too many.
 pub fn ChalkDraft.place(edit self, tile: Tile, stall: Stall) -> Bool {
+  spec others = (old @changes).count(change => change.slot != old @cursor)
+  claim result == (others < 2 or tile == (old @cursor).tile_at(stall))
+
   var changes = @changes.filter(change => change.slot != @cursor)
   if tile != @cursor.tile_at(stall) { changes.push(Change { slot: @cursor, tile }) }
   if changes.size > max_changes { return false }
@@ -52,6 +55,9 @@ pub fn ChalkDraft.nudge(edit self, direction: Direction, stall: Stall) -> Nudge 
 
   claim if result is :moved { @shown_rate(line, stall) == wanted } else { self == old self }
   claim @cursor == old @cursor
+
+  // Nobody is told to put a tile back while they could still type one in this rate.
+  claim if result is :too_many_changes { elsewhere == 2 }
 
   // No rate goes the wrong way, and only the one under the cursor changes at all.
   claim every coin: Coin {

@@ -322,9 +322,18 @@ test "a warning that sounds sure is still true when that rival's turn comes" (se
 
 // Nudges a rate of the turn's move, and returns the notice that the screen should add.
 fn nudge(edit turn: ModelTurn, coin: Int, sign: Int) -> Text {
-  nudged = turn.after_move.after_nudge(5 * turn.mover + coin, sign, turn.before)
-    else return " This rate can go no further."
-  if nudged.tiles_changed(turn.before) > 2 { return " Put one back before you change another." }
+  line = 5 * turn.mover + coin
+  nudged =
+    turn.after_move.after_nudge(line, sign, turn.before) else return " This rate can go no further."
+  if nudged.tiles_changed(turn.before) > 2 {
+    var others = copy nudged
+    (others.takes[line], others.pays[line]) = (turn.before.takes[line], turn.before.pays[line])
+    return if others.tiles_changed(turn.before) == 1 {
+      " That nudge needs both tiles. Type one instead."
+    } else {
+      " Put one back before you change another."
+    }
+  }
 
   (turn.after_move, turn.after) = (nudged, nudged)
   turn.route = turn.after.visit(turn.traveler)
