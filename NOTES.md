@@ -1,7 +1,7 @@
 # Notes
 
 ## Open questions
-- What should a nudge do if the next rate would make a third changed tile? On day 7, `c5d+` has changed an Ant tile, and [4]Doe→[5]Cod needs two more. The ticket doesn't say, and rule 5 forbids it, so the nudge is refused like a third typed tile. It could instead skip ahead to the nearest rate that fits, here [5]Doe→[7]Cod, but that may be far more generous than the player meant.
+None.
 
 ## Rules that must always hold
 1. An exchange pays whole coins at the posted rate, rounded down, and never more than the till holds.
@@ -29,7 +29,8 @@
 - Of purses that make the same along a route, the best is the smallest.
 - A walk that's being planned starts with all of the till's coin. If no purse is allowed on its route, it keeps the purse that it had before the last trade.
 - A nudge starts from the rate that's shown, and compares rates exactly, as coins paid for each coin taken. Of the pairs of tiles that make the new rate, it uses the one that keeps most of the line's posted tiles in their places, and then the smallest. The cursor stays on its tile.
-- A nudge past the most generous rate or the stingiest changes nothing, and says so. So does one that would make a third changed tile.
+- A nudge past the most generous rate or the stingiest changes nothing, and says so.
+- A nudge that would make a third changed tile is refused, and never skips ahead. With just one tile changed on the other lines, it says that the nudge needs both tiles. With two, it says to put one back.
 - After a cancelled pass, the lookout's answer is still beside the prompt, if it was there before.
 - Ctrl-H counts as Backspace.
 - Loops are compared by their profit in marks. Of those that tie, the best is the shortest, then the one whose stalls come first in the order of play, then by starting coin from Ant to Elk, then the smallest purse.

@@ -23,7 +23,7 @@ A stall takes the whole purse, rounds down, and never pays more than its till ho
 | `w` | Walk a purse through up to four trades at your rivals' stalls | Type the coins in order, as in `aca` for Ant, Cod, Ant, and press Enter. The purse starts at its best size, the arrows change it, and `f` restores it. |
 | `p` | Pass | With two or three people, it asks first: Enter passes, and Escape goes back. With one, it passes at once. |
 
-While you chalk, `+` or `=` nudges the rate under the cursor to the next more generous rate that tiles can make, and `-` to the next stingier. A nudge keeps as many of the posted tiles as it can, so nudging back brings them back. It often changes both of a rate's tiles, and is refused if that would make more than two this turn.
+While you chalk, `+` or `=` nudges the rate under the cursor to the next more generous rate that tiles can make, and `-` to the next stingier. A nudge keeps as many of the posted tiles as it can, so nudging back brings them back. It often changes both of a rate's tiles, and is refused if that would make more than two this turn. If you have a change left, you can still type one tile.
 
 As you chalk, each traveler's best route through your stall is shown. It "wins", "loses a tie" or is "beaten by" some coins, or is "too stingy" if the traveler would move on. If it doesn't win, and a till can't pay what it owes at or after your last trade, the row names the last such till instead, as in "Mira runs dry".
 

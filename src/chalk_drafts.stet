@@ -40,7 +40,7 @@ table opposite(side: Side) -> Side {
   :pays  => :takes
 }
 
-pub type Nudge = moved | at_the_end | too_many_changes
+pub type Nudge = moved | at_the_end | needs_both_tiles | too_many_changes
 
 // Sets both tiles of the rate under the cursor to those of the next rate, or else changes nothing.
 pub fn ChalkDraft.nudge(edit self, direction: Direction, stall: Stall) -> Nudge {
@@ -49,15 +49,23 @@ pub fn ChalkDraft.nudge(edit self, direction: Direction, stall: Stall) -> Nudge 
   spec elsewhere = (old @changes).count(change => change.slot.handed_in != line)
   claim result == match wanted {
     none => Nudge.at_the_end
-    some(rate) if elsewhere + (2 - tiles_kept(rate, stall.rate(line))) > 2 => :too_many_changes
+    some(rate) if elsewhere + (2 - tiles_kept(rate, stall.rate(line))) > 2 => if elsewhere == 1 {
+      :needs_both_tiles
+    } else {
+      :too_many_changes
+    }
     some(_) => :moved
   }
 
   claim if result is :moved { @shown_rate(line, stall) == wanted } else { self == old self }
   claim @cursor == old @cursor
 
-  // Nobody is told to put a tile back while they could still type one in this rate.
+  // The reason that's given is true. Nobody is told to put a tile back while they could still type
+  // one in this rate.
   claim if result is :too_many_changes { elsewhere == 2 }
+  claim if result is :needs_both_tiles {
+    wanted is some(rate) and tiles_kept(rate, stall.rate(line)) == 0
+  }
 
   // No rate goes the wrong way, and only the one under the cursor changes at all.
   claim every coin: Coin {
@@ -70,12 +78,16 @@ pub fn ChalkDraft.nudge(edit self, direction: Direction, stall: Stall) -> Nudge 
   next = next_rate(shown, direction, stall.rate(handed_in)) else return :at_the_end
 
   var changes = @changes.filter(change => change.slot.handed_in != handed_in)
+  has_change_left = changes.size < max_changes
   for (side, tile) in [(Side.takes, next.takes), (Side.pays, next.pays)] {
     slot = Slot { handed_in, side }
     if tile != slot.tile_at(stall) { changes.push(Change { slot, tile }) }
   }
 
-  if changes.size > max_changes { return :too_many_changes }
+  if changes.size > max_changes {
+    return if has_change_left { :needs_both_tiles } else { :too_many_changes }
+  }
+
   @changes = changes
   :moved
 }

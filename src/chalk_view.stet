@@ -69,6 +69,7 @@ fn handle_keys(edit app: App, shown: ChalkDraft) {
     match draft.nudge(direction, stall) {
       :moved => {}
       :at_the_end => app.notice = "This rate can go no further."
+      :needs_both_tiles => app.notice = "That nudge needs both tiles. Type one instead."
       :too_many_changes => app.notice = too_many_changes
     }
   }
