@@ -86,3 +86,21 @@ test "the widest warnings fit, beside new tiles or a walk of four trades" {
   expect screen.contains("Otto's loop +1775, -1730 to Mira. Pia may get +1600, -1762 to Mira.")
   expect screen.contains("You can't get Ant next.") and not screen.contains("…")
 }
+
+// The heading and the five lines of a changer's slate, from border to border.
+fn slate_rows(screen: Str, changer: Changer) -> List<Text> {
+  screen.lines()[2..8].map(row => copy row.split_text("│").list()[2 * Int(changer) + 1])
+}
+
+test "a rate of four digits leaves its row in line with the one beneath it" {
+  var tester = Tester("3")
+  tester.session.resize((each(80, 81, 84, 100), 24))
+  screen = tester.press("c19\r".repeat(3))
+  for at, percent in [" 2100%", " 1200%", " 1800%"] {
+    rows = slate_rows(screen, Changer.all[at])
+    expect rows[1].find('[') == rows[2].find('[')
+
+    // A count ends five columns before the end of an ordinary row.
+    expect rows[1].find_bytes(percent) == rows[2].trim_end().size - 5
+  }
+}
