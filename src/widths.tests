@@ -1,11 +1,13 @@
 // Plays with the longest numbers that a day can have, and expects the narrowest terminal to show
-// the same words as a wide one. So nothing is cut off, and nothing runs together.
+// the same words as a wide one. So nothing is cut off, and nothing runs together. The slates have
+// to keep their columns too.
 import random { Rng }
 import ./coins { Coin }
 import ./deals { Deal, deal }
 import ./games { Game }
 import ./samples { post, stock }
 import ./squares { Changer }
+import ./stalls { Stall, all_rates }
 import ./testers { Tester, escape, purse_keys, rows_of }
 
 // A day of one round, with three digits in every count. No count has four, since the square opens
@@ -102,5 +104,35 @@ test "a rate of four digits leaves its row in line with the one beneath it" {
 
     // A count ends five columns before the end of an ordinary row.
     expect rows[1].find_bytes(percent) == rows[2].trim_end().size - 5
+  }
+}
+
+test "tiles and counts stay under their headings, at any rate and width" (seed: u32, extra: u8) {
+  var tester = Tester("3"), day = deal(seed), rng = random.new(seed)
+  tester.session.resize((80 + Int(extra), 24))
+  for tiles in all_rates(:ant) {
+    for changer in Changer.all {
+      for coin in Coin.all {
+        post(edit day.square, changer, coin, tiles.takes, tiles.pays)
+        stock(edit day.square, changer, rng.below(10.pow(rng.between(1, 3))), coin)
+      }
+    }
+
+    tester.app.game = Game(day)
+    screen = tester.press("")
+    for changer in Changer.all {
+      expect_in_line(slate_rows(screen, changer), day.square.stall(changer))
+    }
+  }
+}
+
+fn expect_in_line(rows: [Text], stall: Stall) {
+  (margin, _) = rows[0].cut_text(" takes   pays has rate")
+  for at, coin in Coin.all {
+    rate = stall.rate(coin)
+    tiles = "[{rate.takes}]{coin.title}→[{rate.pays}]{rate.paid_in.title}"
+    count = "{stall.till.count(rate.paid_in)}".pad_start(3)
+    percent = "{rate.percent(coin)}%".pad_start(4)
+    expect rows[at + 1].trim_end() == "{margin}{tiles} {count} {percent}"
   }
 }
