@@ -17,6 +17,7 @@ None.
 11. After a nudge, the travelers' routes and the lookout's warning are those of the tiles that are shown, and Enter posts just those tiles.
 12. While chalking, a row never blames my rate when a till falls short at or after my last trade on its route, and never says that a till runs dry when it pays in full.
 13. At a shared keyboard, no number of presses of `p` alone ends a turn, and a cancelled pass changes nothing.
+14. At 80 by 24, nothing is cut off. A slate's tiles and counts line up, at every rate and every width from 80 up.
 
 ## Other rules
 - The deal fixes which coin each line of a slate pays, and only its tiles change. No two stalls make the same trade, and tiles never run out.
@@ -32,6 +33,7 @@ None.
 - A nudge past the most generous rate or the stingiest changes nothing, and says so.
 - A nudge that would make a third changed tile is refused, and never skips ahead. With just one tile changed on the other lines, it says that the nudge needs both tiles. With two, it says to put one back.
 - After a cancelled pass, the lookout's answer is still beside the prompt, if it was there before.
+- A rate's percentage is shown whole, with a space before it. One of four digits may touch the slate's right border.
 - Ctrl-H counts as Backspace.
 - Loops are compared by their profit in marks. Of those that tie, the best is the shortest, then the one whose stalls come first in the order of play, then by starting coin from Ant to Elk, then the smallest purse.
 - A loop is missed when a changer could have walked it on their own turn, and didn't walk a loop that made as much. It counts in full, even if the lookout showed it, or they made more by a walk that wasn't a loop. Of missed loops that tie, the earliest is shown.

@@ -46,7 +46,9 @@ fn slate(app: App, changer: Changer) {
     width: :fill,
     border_style: border,
     () => {
-      line(faint(" takes   pays has rate"), :center)
+      // Rows are centered one by one, so they all have to be the same width. Each has a margin on
+      // both sides, and a percentage of four digits takes up the one on its right.
+      line(faint("  takes   pays has rate "), :center)
       for coin in Coin.all {
         rate = phrases.posted(
           coin,
@@ -54,7 +56,7 @@ fn slate(app: App, changer: Changer) {
           tile_style(app, changer, coin, :takes),
           tile_style(app, changer, coin, :pays),
         )
-        line(rate + stock_and_percent(stall, coin), :center)
+        line(plain(" ") + rate + stock_and_percent(stall, coin), :center)
       }
     },
   )
@@ -75,7 +77,7 @@ fn tile_style(app: App, changer: Changer, handed_in: Coin, side: Side) -> Style 
 fn stock_and_percent(stall: Stall, handed_in: Coin) -> Phrase {
   rate = stall.rate(handed_in)
   (stock, percent) = (stall.till.count(rate.paid_in), rate.percent(handed_in))
-  (stock_text, percent_text) = ("{stock}".pad_start(4), " {percent}%".pad_start(5))
+  (stock_text, percent_text) = ("{stock}".pad_start(4), " {percent}%".pad_start(5).pad_end(6))
   stock_phrase = if stock == 0 {
     alarming(stock_text)
   } else {
