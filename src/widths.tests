@@ -2,13 +2,14 @@
 // the same words as a wide one. So nothing is cut off, and nothing runs together. The slates have
 // to keep their columns too.
 import random { Rng }
-import ./coins { Coin }
+import ./coins { Coin, Purse }
 import ./deals { Deal, deal }
 import ./games { Game }
-import ./samples { post, stock }
+import ./samples { fair_square, post, stock }
 import ./squares { Changer }
 import ./stalls { Stall, all_rates }
 import ./testers { Tester, escape, purse_keys, rows_of }
+import ./travelers { Traveler }
 
 // A day of one round, with three digits in every count. No count has four, since the square opens
 // with 90 of a coin, and 24 travelers bring at most 20 each.
@@ -87,6 +88,22 @@ test "the widest warnings fit, beside new tiles or a walk of four trades" {
   screen = tester.press("{escape}wabcdea")
   expect screen.contains("Otto's loop +1775, -1730 to Mira. Pia may get +1600, -1762 to Mira.")
   expect screen.contains("You can't get Ant next.") and not screen.contains("…")
+}
+
+test "the widest route fits beside the name of a till that runs dry" {
+  var tester = Tester("3"), square = fair_square()
+  for changer in Changer.all {
+    for coin in Coin.all {
+      post(edit square, changer, coin, 1, 9)
+      stock(edit square, changer, 200, coin)
+    }
+  }
+
+  stock(edit square, :pia, 0, :doe)  // This keeps the shortest name off the route.
+  shepherd = Traveler { title: "Shepherd", purse: Purse(14, :ant), needs: :bee }
+  tester.app.game = Game(Deal { square, travelers: [shepherd] })
+  expect tester.press("c")
+    .contains("Shepherd 14 Ant Otto→ 126 Cod Mira→ 200 Doe Otto→ 200 Bee  Otto runs dry")
 }
 
 // The heading and the five lines of a changer's slate, from border to border.
