@@ -54,11 +54,13 @@ The proofs cover the rules, but not the keys or anything that's drawn. They don'
 - No turn makes or loses a coin, apart from those that its traveler brings and takes away. A traveler or a walk changes each stall's till by just the trades made there and its share of any tip. A walker's till pays the purse and any tip, and gets what comes home.
 - A traveler takes the route of up to three trades that pays the most. A tie goes to the shortest, and then to the stalls that come first in the order of play. A traveler moves on if every route would lose over a quarter of their purse's worth, and otherwise trades.
 - The routes worked out for the waiting travelers follow the same rules, supposing that everyone passes until they arrive. The route worked out for a traveler through your stall pays the most of any that calls there.
+- Your route wins just when the traveler would call at your stall. Otherwise, if a till holds less than it owes at or after your last trade, the last such till is named and your rate isn't blamed. No other till is named. The choice among "too stingy", "loses a tie" and "beaten by" is only tested.
 
 **Turns and moves**
 - Changers and travelers come in order, and the queue holds the next three travelers, or all that are left. Nothing changes in the square but by a turn's move or its traveler.
-- A pass, or a change of one or two tiles, is always accepted. A pass changes nothing. Posting changes just the chosen tiles, all on the mover's slate, and no till. Choosing tiles by typing, and undoing them, are only tested.
-- A nudge sets the rate under the cursor to the nearest that tiles can make in its direction, compared exactly, and never moves it the other way. It uses the pair that keeps most of the posted tiles, and then the smallest, and leaves the cursor and the other rates alone. It's refused only if there's no further rate, or if that pair would make more than two changed tiles.
+- A pass, or a change of one or two tiles, is always accepted. A pass changes nothing. Posting changes just the chosen tiles, all on the mover's slate, and no till. A typed tile is refused just when it would be a third change. The rest of typing, and undoing, are only tested.
+- With two or three people, asking to pass changes nothing in the game. Confirming and cancelling are only tested.
+- A nudge sets the rate under the cursor to the nearest that tiles can make in its direction, compared exactly, and never moves it the other way. It uses the pair that keeps most of the posted tiles, and then the smallest, and leaves the cursor and the other rates alone. It's refused only if there's no further rate, or if that pair would make more than two changed tiles. Then it's said to need both tiles if just one is changed on the other lines, and you're told to put one back if two are.
 - A walk is accepted if it makes one to four trades at rivals' stalls, the walker's till covers the purse and any tip, and the purse doesn't come back empty. Any other walk is refused, for a reason that's true. A refused walk or nudge changes nothing.
 - A walk changes no tile, and changes your till's worth by just the profit that was worked out beforehand. A profitable loop leaves you more of its coin, and no less of any other. A route's best purse makes the most of any that's allowed.
 
@@ -74,7 +76,9 @@ The proofs cover the rules, but not the keys or anything that's drawn. They don'
 - Each changer's five figures in the tally add up to the change in their till's worth since the day opened. Which of the five a mark goes under is only tested.
 
 ## What's only tested
-- **What the screen reports.** Random days of 24 turns are played on a separate model of the rules, and compared with the game turn by turn. The screen is compared with the model too, row by row: the slates, the travelers, the news, the preview of a move, the lookout's warnings and answers, the closing screen and the tally. So are the screen after random nudges, and the tiles that Enter then posts. Rounds with the longest possible numbers check that 80 columns cut nothing off.
+- **What the screen reports.** Random days of 24 turns are played on a separate model of the rules, and compared with the game turn by turn. The screen is compared with the model too, row by row: the slates, the travelers, the news, the preview of a move, the lookout's warnings and answers, the closing screen and the tally. So are the screen after random nudges, and the tiles that Enter then posts. A warning that isn't worded as a guess has to be true on that rival's turn.
+- **The layout.** Rounds with the longest possible numbers check that 80 columns cut nothing off. Every pair of tiles is tried at random widths, to check that a slate keeps its columns.
+- **A shared keyboard,** with random keys: only Enter ends a person's turn, a repeated key never ends two people's, and a cancelled pass changes nothing.
 - **The rest of the interface,** by examples: the keys, the lineups, the rivals' pauses, when a warning names a loop's coins and which they are, that a new day has new asks, and which reason is given when a walk is refused for several. Undoing a trade is also tested on random squares. Of colors and styles, only the cursor, the mover's border and the slates' red warnings are tested.
 - **The deal and the computer's play,** including that a day opens with no profitable loop, and that a rival's move is always allowed.
 
