@@ -5,6 +5,25 @@ const no_further = "can go no further"
 const needs_both = "That nudge needs both tiles. Type one instead."
 const put_one_back = "Put one back before you change another."
 
+test "with two tiles changed, the posted tile can still be typed, and no other" {
+  var tester = Tester("1")
+  refused = tester.press("c5d47")
+  expect rows_of(refused).has("2 of 2 tiles changed. {put_one_back}")
+
+  accepted = tester.press("6")
+  expect rows_of(accepted).has("2 of 2 tiles changed.")
+  for screen in [refused, accepted] {
+    expect screen.contains("[5]Ant→[3]Elk") and screen.contains("[4]Doe→[6]Cod")
+  }
+}
+
+test "a refusal stays up until a key moves the cursor or changes a tile" {
+  var tester = Tester("1")
+  refused = tester.press("c5d47")
+  expect tester.press(right) == refused
+  expect not tester.press(each("a", backspace)).contains(put_one_back)
+}
+
 // The marks that the Scholar's visit would make the mover.
 fn from_scholar(screen: Str) -> Int? {
   row = try rows_of(screen).first_where(row => row.contains("Scholar needs"))

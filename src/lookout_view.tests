@@ -116,6 +116,16 @@ test "an ask that finds nothing is still used, and each person has three" {
   expect tester.prompt_after(pass) == "Your turn, Otto. Asks left: 3."
 }
 
+test "the lookout's answer outlasts a cancelled pass, but not cancelled tiles or a cancelled walk" {
+  prompt = "Your turn, Mira. Asks left: 2."
+  answered = "{prompt} The lookout sees no profitable loop."
+  var tester = Tester("3")
+  expect tester.prompt_after("lp{escape}") == answered
+  expect tester.prompt_after("c{escape}") == prompt
+  expect tester.prompt_after("l") == answered
+  expect tester.prompt_after("w{escape}") == prompt
+}
+
 test "the lookout can be asked only while a person is choosing a move" {
   var tester = Tester("1")
   screen = tester.press(each("p", "c", "w", "wab", "p  ".repeat(8)))
