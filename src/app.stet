@@ -65,7 +65,8 @@ pub fn App.viewer(self) -> Changer {
 // The square with any tiles that are being tried out.
 pub fn App.shown_square(self) -> Square {
   var square = @game.square
-  if @mode is :chalking(draft) { moves.chalk(edit square.stall(@game.mover()), draft.changes) }
+  edit stall = square.stall(@game.mover())
+  if @mode is :chalking(draft) { stall = draft.shown(stall) }
   square
 }
 

@@ -24,6 +24,20 @@ pub fn Slot.tile_at(self, stall: Stall) -> Tile {
   }
 }
 
+// The changes with `tile` chosen for the slot. The tile that's posted there is no change. The
+// result may have more changes than a move allows.
+pub fn with_tile(changes: [Change], slot: Slot, tile: Tile, stall: Stall) -> List<Change> {
+  var chosen = changes.filter(change => change.slot != slot)
+  if tile != slot.tile_at(stall) { chosen.push(Change { slot, tile }) }
+  chosen
+}
+
+// The same, for both tiles of a rate.
+pub fn with_rate(changes: [Change], handed_in: Coin, rate: Rate, stall: Stall) -> List<Change> {
+  with_takes = with_tile(changes, Slot { handed_in, side: :takes }, rate.takes, stall)
+  with_tile(with_takes, Slot { handed_in, side: :pays }, rate.pays, stall)
+}
+
 // The tile that was last chosen for the slot, or else the one that was there.
 spec fn Slot.tile_after(self, stall: Stall, changes: [Change]) -> Int {
   last = changes.last() else return @tile_at(stall)
@@ -40,20 +54,24 @@ spec fn posts(changes: [Change], before: Stall, after: Stall) -> Bool {
   }
 }
 
-pub fn chalk(edit stall: Stall, changes: Changes) {
-  claim posts(changes, old stall, stall)
-  claim tiles_changed(stall, old stall) <= 2
+// The stall as it is with these tiles posted.
+pub fn chalked(stall: Stall, changes: Changes) -> Stall {
+  claim posts(changes, stall, result)
+  claim tiles_changed(result, stall) <= 2
 
+  var after = stall
   for done, change in changes {
-    invariant posts(changes[..done], old stall, stall)
-    invariant tiles_changed(stall, old stall) <= done
+    invariant posts(changes[..done], stall, after)
+    invariant tiles_changed(after, stall) <= done
 
-    edit rate = stall.slate[Int(change.slot.handed_in)]
+    edit rate = after.slate[Int(change.slot.handed_in)]
     match change.slot.side {
       :takes => rate.takes = change.tile
       :pays => rate.pays = change.tile
     }
   }
+
+  after
 }
 
 spec fn tiles_changed_in_rate(a: Rate, b: Rate) -> Int {
@@ -96,7 +114,7 @@ pub fn Move.make(self, edit square: Square, mover: Changer) {
   }
 
   match self {
-    :chalk(changes) => chalk(edit square.stall(mover), changes)
+    :chalk(changes) => square.stall(mover) = chalked(square.stall(mover), changes)
     :walk(purse, route) => Walk { walker: mover, purse, route }.make(edit square)
     :pass => {}
   }

@@ -2,7 +2,7 @@
 import extra/term_ui as ui
 import ./coins { Coin }
 import ./games { Turn }
-import ./moves { Changes }
+import ./moves { Changes, chalked }
 import ./phrases { Phrase, bold, faint, gain, journey, line, plain }
 import ./stalls { Stall }
 import ./walks { Walk }
@@ -31,10 +31,10 @@ fn deed(turn: Turn) -> Phrase {
 }
 
 fn new_rates(before: Stall, changes: Changes) -> Phrase {
-  var stall = before, phrase: Phrase = []
-  moves.chalk(edit stall, changes)
+  after = chalked(before, changes)
+  var phrase: Phrase = []
   for coin in Coin.all {
-    rate = stall.rate(coin)
+    rate = after.rate(coin)
     if rate == before.rate(coin) { continue }
     phrase += plain(if phrase.is_empty() { " " } else { " and " })
     phrase += phrases.posted(coin, rate) + faint(" ({rate.percent(coin)}%)")

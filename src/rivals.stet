@@ -2,7 +2,7 @@
 import ./coins { Coin }
 import ./forecasts { forecast }
 import ./loops { best_loop, best_purse }
-import ./moves { Change, Move, Slot }
+import ./moves { Move, with_rate }
 import ./squares { Changer, Square, routes_up_to }
 import ./stalls { all_rates }
 import ./travelers { Traveler }
@@ -61,10 +61,7 @@ fn chalk_options(square: Square, mover: Changer) -> List<Move> {
   var options = List<(Move, Int)>()
   for handed_in in Coin.all {
     for rate in all_rates(stall.rate(handed_in).paid_in) {
-      changes = [
-        Change { slot: Slot { handed_in, side: :takes }, tile: rate.takes },
-        Change { slot: Slot { handed_in, side: :pays }, tile: rate.pays },
-      ].filter(change => change.tile != change.slot.tile_at(stall))
+      changes = with_rate([], handed_in, rate, stall)
       if not changes.is_empty() {
         options.push((:chalk(changes), (rate.percent(handed_in) - 100).abs()))
       }
