@@ -6,6 +6,7 @@ import ./deals { deal }
 import ./forecasts { Forecast, forecast }
 import ./games { Game }
 import ./moves { Move }
+import ./notices { Notice }
 import ./rivals { Temper, choose_move }
 import ./squares { Changer, Square }
 import ./walk_drafts { WalkDraft }
@@ -32,7 +33,6 @@ pub type Screen = title | market | reckoning(Miss?) | tally
 // How far a person has got with their move.
 pub type Mode = choosing | chalking(ChalkDraft) | packing | walking(WalkDraft) | passing
 
-// `notice` says why the last key was refused or found nothing, or is empty.
 pub data App {
   seed: u32,
   game: Game,
@@ -40,7 +40,7 @@ pub data App {
   lineup: Lineup = :solo,
   screen: Screen = :title,
   mode: Mode = :choosing,
-  notice: Text = "",
+  notice: Notice? = none,
   is_reading_rules: Bool = false,
   is_confirming_quit: Bool = false,
 }
@@ -72,7 +72,7 @@ pub fn App.shown_square(self) -> Square {
 
 pub fn App.coming_visits(self) -> List<Forecast> { forecast(@shown_square(), @game.queue()) }
 
-pub fn App.enter(edit self, take mode: Mode) { (@mode, @notice) = (mode, "") }
+pub fn App.enter(edit self, take mode: Mode) { (@mode, @notice) = (mode, none) }
 
 pub fn App.play(edit self, move: Move) {
   @game.play(move) catch _ { panic("only a move that's allowed is offered or chosen") }
@@ -80,11 +80,7 @@ pub fn App.play(edit self, move: Move) {
 }
 
 pub fn App.post(edit self, draft: ChalkDraft) {
-  if draft.changes.is_empty() {
-    @notice = "Change a tile first."
-  } else {
-    @play(:chalk(draft.changes))
-  }
+  if draft.changes.is_empty() { @notice = :nothing_to_post } else { @play(:chalk(draft.changes)) }
 }
 
 // At a shared keyboard it only asks, since a doubled key would pass the next person's turn too. It
@@ -102,8 +98,8 @@ pub fn App.ask_lookout(edit self) {
 
   match @asks.ask(@game) {
     :found(find) => @enter(:walking(WalkDraft.of(find.walk)))
-    :no_loop => @notice = "The lookout sees no profitable loop."
-    :no_asks_left => @notice = "You have no asks left."
+    :no_loop => @notice = :no_loop
+    :no_asks_left => @notice = :no_asks_left
   }
 }
 

@@ -8,7 +8,7 @@ import ./keys { is_backspace_pressed }
 import ./lookout_view
 import ./moves { Slot, max_changes }
 import ./nudges { Direction }
-import ./phrases { Phrase, alarming, bold, faint, journey, line, plain }
+import ./phrases { Phrase, alert, bold, faint, journey, line, plain }
 import ./squares { Changer }
 
 // The instructions are in the title, since the panel has no row to spare.
@@ -20,8 +20,6 @@ const nudge_keys: [(Char, Direction); 3] = [
   ('-', :stingier),
 ]
 
-const too_many_changes = "Put one back before you change another."
-
 pub fn show(edit app: App, draft: ChalkDraft) {
   line(faint("Each traveler's best route through your stall:"))
   for visit in app.coming_visits() {
@@ -30,7 +28,7 @@ pub fn show(edit app: App, draft: ChalkDraft) {
 
   ui.spacer()
   lookout_view.warn_of_tiles(app, draft.changes)
-  line(bold("{draft.changes.size} of {max_changes} tiles changed. ") + alarming(app.notice))
+  line(bold("{draft.changes.size} of {max_changes} tiles changed. ") + alert(app.notice))
   handle_keys(edit app, draft)
 }
 
@@ -59,19 +57,13 @@ fn handle_keys(edit app: App, shown: ChalkDraft) {
   if ui.is_pressed(:left) { draft.cursor.side = :takes }
   if ui.is_pressed(:right) { draft.cursor.side = :pays }
   for at, digit in "123456789".char_list() {
-    if ui.is_pressed(:char(digit)) and not draft.place(at + 1, stall) {
-      app.notice = too_many_changes
-    }
+    if not ui.is_pressed(:char(digit)) { continue }
+    draft.place(at + 1, stall) catch refusal { app.notice = :refused(refusal) }
   }
 
   for (key, direction) in nudge_keys {
     if not ui.is_pressed(:char(key)) { continue }
-    match draft.nudge(direction, stall) {
-      :moved => {}
-      :at_the_end => app.notice = "This rate can go no further."
-      :needs_both_tiles => app.notice = "That nudge needs both tiles. Type one instead."
-      :too_many_changes => app.notice = too_many_changes
-    }
+    draft.nudge(direction, stall) catch refusal { app.notice = :refused(refusal) }
   }
 
   if ui.is_pressed(:enter, help: "post") { app.post(draft) }

@@ -27,6 +27,11 @@ pub fn Slot.tile_at(self, stall: Stall) -> Tile {
 // The changes with `tile` chosen for the slot. The tile that's posted there is no change. The
 // result may have more changes than a move allows.
 pub fn with_tile(changes: [Change], slot: Slot, tile: Tile, stall: Stall) -> List<Change> {
+  claim every other: Slot {
+    other.tile_after(stall, result)
+      == if other == slot { tile } else { other.tile_after(stall, changes) }
+  }
+
   var chosen = changes.filter(change => change.slot != slot)
   if tile != slot.tile_at(stall) { chosen.push(Change { slot, tile }) }
   chosen

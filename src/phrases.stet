@@ -2,6 +2,7 @@
 import extra/term_ui as ui
 import extra/tui { Color, Run, Style }
 import ./coins { Coin, Purse }
+import ./notices { Notice }
 import ./squares { Changer, Square, Trade }
 import ./stalls { Rate, Tile }
 
@@ -16,6 +17,9 @@ pub fn plain(text: Str) -> Phrase { styled(text, Style {}) }
 pub fn bold(text: Str) -> Phrase { styled(text, Style { bold: true }) }
 pub fn faint(text: Str) -> Phrase { styled(text, Style { dim: true }) }
 pub fn alarming(text: Str) -> Phrase { styled(text, Style { color: :red, bold: true }) }
+
+// It's empty if there's no notice.
+pub fn alert(notice: Notice?) -> Phrase { alarming(notice?.message() else "") }
 
 table color_of(coin: Coin) -> Color {
   :ant => :numbered(208)

@@ -6,7 +6,7 @@ import ./chalk_drafts { ChalkDraft }
 import ./chalk_view
 import ./closing_view
 import ./news
-import ./phrases { alarming, bold, faint, line }
+import ./phrases { alert, bold, faint, line }
 import ./rivals { Temper }
 import ./tally_view
 import ./title_view
@@ -99,7 +99,7 @@ fn closing_bell(edit app: App) {
 fn choose(edit app: App) {
   mover = app.game.mover()
   asks_left = faint(" Asks left: {app.asks.left_for(mover)}. ")
-  line(bold("Your turn, {mover.title}.") + asks_left + alarming(app.notice))
+  line(bold("Your turn, {mover.title}.") + asks_left + alert(app.notice))
   if ui.is_pressed(:char('c'), help: "change tiles") { app.enter(:chalking(ChalkDraft {})) }
   if ui.is_pressed(:char('w'), help: "walk a purse") { app.enter(:packing) }
   if ui.is_pressed(:char('p'), help: "pass") { app.request_pass() }

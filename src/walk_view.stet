@@ -4,7 +4,7 @@ import ./app { App }
 import ./coins { Coin, Purse }
 import ./keys { is_backspace_pressed }
 import ./lookout_view
-import ./phrases { Phrase, alarming, amount, bold, coin_name, faint, gain, line, plain }
+import ./phrases { Phrase, alarming, alert, amount, bold, coin_name, faint, gain, line, plain }
 import ./squares { Square }
 import ./walk_drafts { WalkDraft }
 import ./walks { Walk }
@@ -34,12 +34,12 @@ pub fn plan(edit app: App, shown: WalkDraft) {
   for trade in square.trades(walk.purse, walk.route) { line(phrases.receipt(trade)) }
   ui.spacer()
   lookout_view.warn_of_walk(app, walk)
-  line(next_trades(shown, square) + alarming(app.notice))
+  line(next_trades(shown, square) + alert(app.notice))
 
   var draft = shown
   for coin in Coin.all {
     if ui.is_pressed(:char(coin.letter)) and not draft.trade_for(coin, square) {
-      app.notice = "You can't get {coin.title} next."
+      app.notice = :cannot_get(coin)
     }
   }
 
