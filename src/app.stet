@@ -1,6 +1,6 @@
 // The state of the interface. This module knows nothing about the screen.
 import ./asks { Asks }
-import ./chalk_drafts { ChalkDraft }
+import ./chalk_drafts { ChalkDraft, ChalkEdit }
 import ./closing { Miss, biggest_miss }
 import ./deals { deal }
 import ./forecasts { Forecast, forecast }
@@ -9,7 +9,7 @@ import ./moves { Move }
 import ./notices { Notice }
 import ./rivals { Temper, choose_move }
 import ./squares { Changer, Square }
-import ./walk_drafts { WalkDraft }
+import ./walk_drafts { WalkDraft, WalkEdit }
 
 pub type Player = person | computer(Temper)
 
@@ -31,8 +31,10 @@ table players(lineup: Lineup) -> [Player; 3] {
 pub type Screen = title | market | reckoning(Miss?) | tally
 
 // How far a person has got with their move.
-pub type Mode = choosing | chalking(ChalkDraft) | packing | walking(WalkDraft) | passing
+pub type Mode = choosing | chalking(ChalkDraft) | packing | walking(WalkDraft)
 
+// Only this module sets the notice. The last three fields put the mode aside for a moment, and
+// leave both it and the notice as they were.
 pub data App {
   seed: u32,
   game: Game,
@@ -42,6 +44,7 @@ pub data App {
   mode: Mode = :choosing,
   notice: Notice? = none,
   is_reading_rules: Bool = false,
+  is_confirming_pass: Bool = false,
   is_confirming_quit: Bool = false,
 }
 
@@ -72,26 +75,59 @@ pub fn App.shown_square(self) -> Square {
 
 pub fn App.coming_visits(self) -> List<Forecast> { forecast(@shown_square(), @game.queue()) }
 
+// A notice is about the mode and the draft that it was given in, so it ends with them.
 pub fn App.enter(edit self, take mode: Mode) { (@mode, @notice) = (mode, none) }
+
+// A key that leaves the draft as it was leaves its notice up too.
+fn App.enter_if_changed(edit self, take mode: Mode) {
+  if mode != @mode { @enter(mode) }
+}
 
 pub fn App.play(edit self, move: Move) {
   @game.play(move) catch _ { panic("only a move that's allowed is offered or chosen") }
   @enter(:choosing)
 }
 
+pub fn App.edit_tiles(edit self, take draft: ChalkDraft, step: ChalkEdit) {
+  draft.apply(step, @game.square.stall(@game.mover())) catch refusal {
+    @notice = :refused(refusal)
+    return
+  }
+
+  @enter_if_changed(:chalking(draft))
+}
+
 pub fn App.post(edit self, draft: ChalkDraft) {
   if draft.changes.is_empty() { @notice = :nothing_to_post } else { @play(:chalk(draft.changes)) }
 }
 
-// At a shared keyboard it only asks, since a doubled key would pass the next person's turn too. It
-// leaves the notice alone, so that a cancelled pass doesn't lose the lookout's answer.
-pub fn App.request_pass(edit self) {
-  claim if old @lineup is :pair | :trio { self == App { ..old self, mode: :passing } }
+pub fn App.edit_walk(edit self, take draft: WalkDraft, step: WalkEdit) {
+  match step {
+    :trade_for(coin) => if not draft.trade_for(coin, @game.square) {
+      @notice = :cannot_get(coin)
+      return
+    }
+    :undo_trade => if not draft.undo_trade(@game.square) { return @enter(:packing) }
+    :resize_by(count) => draft.resize_by(count, @game.square)
+    :fit_purse => draft.fit_purse(@game.square)
+  }
 
-  if @has_one_person() { @play(:pass) } else { @mode = :passing }
+  @enter_if_changed(:walking(draft))
 }
 
-pub fn App.cancel_pass(edit self) { @mode = :choosing }
+// At a shared keyboard it only asks, since a doubled key would pass the next person's turn too.
+pub fn App.request_pass(edit self) {
+  claim if old @lineup is :pair | :trio { self == App { ..old self, is_confirming_pass: true } }
+
+  if @has_one_person() { @play(:pass) } else { @is_confirming_pass = true }
+}
+
+pub fn App.confirm_pass(edit self) {
+  @is_confirming_pass = false
+  @play(:pass)
+}
+
+pub fn App.cancel_pass(edit self) { @is_confirming_pass = false }
 
 pub fn App.ask_lookout(edit self) {
   claim @game == old @game

@@ -6,19 +6,39 @@ import ./stalls { Stall, Tile }
 
 pub data ChalkDraft { cursor: Slot = Slot { handed_in: :ant, side: :takes }, changes: Changes = [] }
 
+// What one key can do to the draft.
+pub type ChalkEdit =
+  | pick_rate(Coin)
+  | pick_side(Side)
+  | move_by(Int)
+  | place(Tile)
+  | nudge(Direction)
+  | restore_rate
+
 // Why a tile or a nudge is refused. Only a nudge can be refused for the first two.
 pub type Refusal = at_the_end | needs_both_tiles | too_many_changes
 
 // The stall as the screen shows it, with these tiles over the posted ones.
 pub fn ChalkDraft.shown(self, stall: Stall) -> Stall { chalked(stall, @changes) }
 
-// The cursor wraps from the last row to the first, and back.
-pub fn ChalkDraft.move_by(edit self, rows: Int) {
-  @cursor.handed_in = Coin.all[(Int(@cursor.handed_in) + rows).floor_mod(Coin.all.size)]
-}
-
 pub fn ChalkDraft.is_changed(self, slot: Slot) -> Bool {
   @changes.any(change => change.slot == slot)
+}
+
+pub fn ChalkDraft.apply(edit self, step: ChalkEdit, stall: Stall) {
+  match step {
+    :pick_rate(handed_in) => @cursor = Slot { handed_in, side: :takes }
+    :pick_side(side) => @cursor.side = side
+    :move_by(rows) => @move_by(rows)
+    :place(tile) => @place(tile, stall)
+    :nudge(direction) => @nudge(direction, stall)
+    :restore_rate => @restore_rate()
+  }
+}
+
+// The cursor wraps from the last row to the first, and back.
+fn ChalkDraft.move_by(edit self, rows: Int) {
+  @cursor.handed_in = Coin.all[(Int(@cursor.handed_in) + rows).floor_mod(Coin.all.size)]
 }
 
 fn ChalkDraft.changes_to_other_rates(self) -> Changes {
@@ -26,11 +46,11 @@ fn ChalkDraft.changes_to_other_rates(self) -> Changes {
 }
 
 // Puts back both tiles of the rate under the cursor.
-pub fn ChalkDraft.restore_rate(edit self) { @changes = @changes_to_other_rates() }
+fn ChalkDraft.restore_rate(edit self) { @changes = @changes_to_other_rates() }
 
 // Sets the tile under the cursor, and moves to the rate's other tile, so that two digits type a
 // whole rate.
-pub fn ChalkDraft.place(edit self, tile: Tile, stall: Stall) {
+fn ChalkDraft.place(edit self, tile: Tile, stall: Stall) {
   spec others = (old @changes).count(change => change.slot != old @cursor)
   claim succeeds == (others < 2 or tile == (old @cursor).tile_at(stall))
 
@@ -47,7 +67,7 @@ table opposite(side: Side) -> Side {
 }
 
 // Sets both tiles of the rate under the cursor to those of the next rate, or else changes nothing.
-pub fn ChalkDraft.nudge(edit self, direction: Direction, stall: Stall) {
+fn ChalkDraft.nudge(edit self, direction: Direction, stall: Stall) {
   spec handed_in = old @cursor.handed_in
   spec posted = stall.rate(handed_in)
   spec wanted = next_rate((old self).shown(stall).rate(handed_in), direction, posted)

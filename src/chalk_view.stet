@@ -6,7 +6,7 @@ import ./coins { Coin }
 import ./forecasts { Forecast }
 import ./keys { is_backspace_pressed }
 import ./lookout_view
-import ./moves { Slot, max_changes }
+import ./moves { max_changes }
 import ./nudges { Direction }
 import ./phrases { Phrase, alert, bold, faint, journey, line, plain }
 import ./squares { Changer }
@@ -45,29 +45,24 @@ fn bid(visit: Forecast, changer: Changer) -> Phrase {
   journey(visit.before, visit.traveler.purse, offer.route) + plain("  ") + standing
 }
 
-fn handle_keys(edit app: App, shown: ChalkDraft) {
-  stall = app.game.square.stall(app.game.mover())
-  var draft = shown
+fn handle_keys(edit app: App, draft: ChalkDraft) {
   for coin in Coin.all {
-    if ui.is_pressed(:char(coin.letter)) { draft.cursor = Slot { handed_in: coin, side: :takes } }
+    if ui.is_pressed(:char(coin.letter)) { app.edit_tiles(draft, :pick_rate(coin)) }
   }
 
-  if ui.is_pressed(:up) { draft.move_by(-1) }
-  if ui.is_pressed(:down) { draft.move_by(1) }
-  if ui.is_pressed(:left) { draft.cursor.side = :takes }
-  if ui.is_pressed(:right) { draft.cursor.side = :pays }
+  if ui.is_pressed(:up) { app.edit_tiles(draft, :move_by(-1)) }
+  if ui.is_pressed(:down) { app.edit_tiles(draft, :move_by(1)) }
+  if ui.is_pressed(:left) { app.edit_tiles(draft, :pick_side(:takes)) }
+  if ui.is_pressed(:right) { app.edit_tiles(draft, :pick_side(:pays)) }
   for at, digit in "123456789".char_list() {
-    if not ui.is_pressed(:char(digit)) { continue }
-    draft.place(at + 1, stall) catch refusal { app.notice = :refused(refusal) }
+    if ui.is_pressed(:char(digit)) { app.edit_tiles(draft, :place(at + 1)) }
   }
 
   for (key, direction) in nudge_keys {
-    if not ui.is_pressed(:char(key)) { continue }
-    draft.nudge(direction, stall) catch refusal { app.notice = :refused(refusal) }
+    if ui.is_pressed(:char(key)) { app.edit_tiles(draft, :nudge(direction)) }
   }
 
   if ui.is_pressed(:enter, help: "post") { app.post(draft) }
-  if is_backspace_pressed("undo this rate") { draft.restore_rate() }
+  if is_backspace_pressed("undo this rate") { app.edit_tiles(draft, :restore_rate) }
   if ui.is_pressed(:escape, help: "cancel") { app.enter(:choosing) }
-  if draft != shown { app.enter(:chalking(draft)) }
 }

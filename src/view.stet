@@ -74,7 +74,6 @@ fn market(edit app: App) {
     :chalking(draft) => lower_panel(chalk_view.title, () => chalk_view.show(edit app, draft))
     :packing => lower_panel("Walk a purse", () => walk_view.pack_purse(edit app))
     :walking(draft) => lower_panel(walk_view.plan_title, () => walk_view.plan(edit app, draft))
-    :passing => lower_panel("In the square", () => confirm_pass(edit app))
   }
 }
 
@@ -86,6 +85,7 @@ fn between_moves(edit app: App) {
   news.show(app.game.turns)
   if app.game.is_over() { return closing_bell(edit app) }
   match app.player(app.game.mover()) {
+    :person if app.is_confirming_pass => confirm_pass(edit app)
     :person => choose(edit app)
     :computer(temper) => wait_for_rival(edit app, temper)
   }
@@ -107,9 +107,8 @@ fn choose(edit app: App) {
 }
 
 fn confirm_pass(edit app: App) {
-  news.show(app.game.turns)
   line(bold("Pass, {app.game.mover().title}?"))
-  if ui.is_pressed(:enter, help: "pass") { app.play(:pass) }
+  if ui.is_pressed(:enter, help: "pass") { app.confirm_pass() }
   if ui.is_pressed(:escape, help: "cancel") { app.cancel_pass() }
 }
 

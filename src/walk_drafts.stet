@@ -7,6 +7,9 @@ import ./walks { Walk }
 // The purse follows the best size for the route, until the person chooses a size.
 pub type WalkDraft { pub readonly walk: Walk, is_sized_by_hand: Bool = false }
 
+// What one key can do to the draft.
+pub type WalkEdit = trade_for(Coin) | undo_trade | resize_by(Int) | fit_purse
+
 pub fn WalkDraft.new(square: Square, walker: Changer, coin: Coin) -> WalkDraft {
   WalkDraft { walk: Walk { walker, purse: fitted_purse(square, walker, coin, []), route: [] } }
 }

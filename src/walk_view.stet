@@ -26,36 +26,20 @@ pub fn pack_purse(edit app: App) {
 // The instructions are in the title, since a walk of four trades leaves no row to spare.
 pub const plan_title = "Walk a purse: the arrows change its size"
 
-pub fn plan(edit app: App, shown: WalkDraft) {
-  (square, walk) = (app.game.square, shown.walk)
+pub fn plan(edit app: App, draft: WalkDraft) {
+  draw(app, draft)
+  handle_keys(edit app, draft)
+}
+
+fn draw(app: App, draft: WalkDraft) {
+  (square, walk) = (app.game.square, draft.walk)
   var summary = plain("Set out with ") + amount(walk.purse)
   if not walk.route.is_empty() { summary += plain("   ") + verdict(walk, square) }
   line(summary)
   for trade in square.trades(walk.purse, walk.route) { line(phrases.receipt(trade)) }
   ui.spacer()
   lookout_view.warn_of_walk(app, walk)
-  line(next_trades(shown, square) + alert(app.notice))
-
-  var draft = shown
-  for coin in Coin.all {
-    if ui.is_pressed(:char(coin.letter)) and not draft.trade_for(coin, square) {
-      app.notice = :cannot_get(coin)
-    }
-  }
-
-  if ui.is_pressed(:left) { draft.resize_by(-1, square) }
-  if ui.is_pressed(:right) { draft.resize_by(1, square) }
-  if ui.is_pressed(:down) { draft.resize_by(-5, square) }
-  if ui.is_pressed(:up) { draft.resize_by(5, square) }
-  if walk.problem(square) is none and ui.is_pressed(:enter, help: "set out") {
-    app.play(:walk(walk.purse, walk.route))
-  }
-
-  if ui.is_pressed(:char('f'), help: "best purse") { draft.fit_purse(square) }
-  if is_backspace_pressed("undo") and not draft.undo_trade(square) { app.enter(:packing) }
-
-  if ui.is_pressed(:escape, help: "cancel") { app.enter(:choosing) }
-  if draft != shown { app.enter(:walking(draft)) }
+  line(next_trades(draft, square) + alert(app.notice))
 }
 
 fn verdict(walk: Walk, square: Square) -> Phrase {
@@ -78,4 +62,22 @@ fn next_trades(draft: WalkDraft, square: Square) -> Phrase {
   plain("Trade for:  ") + options.flat_map(
     ((rival, coin)) => bold("{coin.letter} ") + coin_name(coin) + faint(" at {rival.title}'s   ")
   )
+}
+
+fn handle_keys(edit app: App, draft: WalkDraft) {
+  for coin in Coin.all {
+    if ui.is_pressed(:char(coin.letter)) { app.edit_walk(draft, :trade_for(coin)) }
+  }
+
+  if ui.is_pressed(:left) { app.edit_walk(draft, :resize_by(-1)) }
+  if ui.is_pressed(:right) { app.edit_walk(draft, :resize_by(1)) }
+  if ui.is_pressed(:down) { app.edit_walk(draft, :resize_by(-5)) }
+  if ui.is_pressed(:up) { app.edit_walk(draft, :resize_by(5)) }
+  if draft.walk.problem(app.game.square) is none and ui.is_pressed(:enter, help: "set out") {
+    app.play(:walk(draft.walk.purse, draft.walk.route))
+  }
+
+  if ui.is_pressed(:char('f'), help: "best purse") { app.edit_walk(draft, :fit_purse) }
+  if is_backspace_pressed("undo") { app.edit_walk(draft, :undo_trade) }
+  if ui.is_pressed(:escape, help: "cancel") { app.enter(:choosing) }
 }
