@@ -9,6 +9,7 @@ import ./moves { Move }
 import ./notices { Notice }
 import ./rivals { Temper, choose_move }
 import ./squares { Changer, Square }
+import ./stalls { Stall }
 import ./walk_drafts { WalkDraft, WalkEdit }
 
 pub type Player = person | computer(Temper)
@@ -28,7 +29,7 @@ table players(lineup: Lineup) -> [Player; 3] {
   :hard => [:person, :computer(:wary), :computer(:wary)]
 }
 
-pub type Screen = title | market | reckoning(Miss?) | tally
+pub type Screen = title | market | reckoning | tally
 
 // How far a person has got with their move.
 pub type Mode = choosing | chalking(ChalkDraft) | packing | walking(WalkDraft)
@@ -39,6 +40,7 @@ pub data App {
   seed: u32,
   game: Game,
   asks: Asks = Asks.new(),
+  miss: Miss? = none,  // The loop that got away, once the tills are counted.
   lineup: Lineup = :solo,
   screen: Screen = :title,
   mode: Mode = :choosing,
@@ -65,11 +67,12 @@ pub fn App.viewer(self) -> Changer {
     else panic("every game has a person in it")
 }
 
+pub fn App.movers_stall(self) -> Stall { @game.square.stall(@game.mover()) }
+
 // The square with any tiles that are being tried out.
 pub fn App.shown_square(self) -> Square {
   var square = @game.square
-  edit stall = square.stall(@game.mover())
-  if @mode is :chalking(draft) { stall = draft.shown(stall) }
+  if @mode is :chalking(draft) { square.stall(@game.mover()) = draft.shown(@movers_stall()) }
   square
 }
 
@@ -89,7 +92,7 @@ pub fn App.play(edit self, move: Move) {
 }
 
 pub fn App.edit_tiles(edit self, take draft: ChalkDraft, step: ChalkEdit) {
-  draft.apply(step, @game.square.stall(@game.mover())) catch refusal {
+  draft.apply(step, @movers_stall()) catch refusal {
     @notice = :refused(refusal)
     return
   }
@@ -143,4 +146,4 @@ pub fn App.play_rival(edit self, temper: Temper) {
   @play(choose_move(@game.square, @game.queue(), @game.mover(), temper))
 }
 
-pub fn App.count_tills(edit self) { @screen = :reckoning(biggest_miss(@game.turns)) }
+pub fn App.count_tills(edit self) { (@miss, @screen) = (biggest_miss(@game.turns), :reckoning) }

@@ -1,4 +1,4 @@
-// Draws the three slates and the queue of travelers.
+// Draws the three slates, the queue of travelers, and the frame of the panel below them.
 import extra/term_ui as ui
 import extra/tui { Style }
 import ./app { App }
@@ -110,4 +110,9 @@ fn traveler_row(visit: Forecast, is_next: Bool, viewer: Changer) {
     ui.spacer()
     line(gain(visit.gain(viewer)))
   })
+}
+
+// The panel that takes the rest of the screen, where the turn is played.
+pub fn lower_panel(title: Str, contents: fn()) {
+  ui.panel(title, height: :fill, padding: (1, 0), contents)
 }

@@ -1,6 +1,7 @@
 // The panel and the keys for changing tiles. The tiles themselves are drawn on the board.
 import extra/term_ui as ui
 import ./app { App }
+import ./board
 import ./chalk_drafts { ChalkDraft }
 import ./coins { Coin }
 import ./forecasts { Forecast }
@@ -12,7 +13,7 @@ import ./phrases { Phrase, alert, bold, faint, journey, line, plain }
 import ./squares { Changer }
 
 // The instructions are in the title, since the panel has no row to spare.
-pub const title = "Chalk your slate: arrows or a to e pick, 1 to 9 set, + (or =) and - nudge"
+const title = "Chalk your slate: arrows or a to e pick, 1 to 9 set, + (or =) and - nudge"
 
 const nudge_keys: [(Char, Direction); 3] = [
   ('+', :more_generous),
@@ -21,6 +22,11 @@ const nudge_keys: [(Char, Direction); 3] = [
 ]
 
 pub fn show(edit app: App, draft: ChalkDraft) {
+  board.lower_panel(title, () => draw(app, draft))
+  handle_keys(edit app, draft)
+}
+
+fn draw(app: App, draft: ChalkDraft) {
   line(faint("Each traveler's best route through your stall:"))
   for visit in app.coming_visits() {
     line(plain("  {visit.traveler.title.pad_end(9)}") + bid(visit, app.game.mover()))
@@ -29,7 +35,6 @@ pub fn show(edit app: App, draft: ChalkDraft) {
   ui.spacer()
   lookout_view.warn_of_tiles(app, draft.changes)
   line(bold("{draft.changes.size} of {max_changes} tiles changed. ") + alert(app.notice))
-  handle_keys(edit app, draft)
 }
 
 fn bid(visit: Forecast, changer: Changer) -> Phrase {

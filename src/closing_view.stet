@@ -1,17 +1,23 @@
 // The screen after market day: what each till is worth, and the loop that got away.
 import extra/term_ui as ui
+import ./app { App }
 import ./closing { Miss }
 import ./coins { Coin, Purse }
 import ./deals { opening_till }
-import ./games { Game, Turn, round_of }
+import ./games { Turn, round_of }
 import ./phrases { Phrase, amount, bold, coin_name, faint, gain, line, plain }
 import ./squares { Changer, Square }
 
-pub fn show(game: Game, biggest_miss: Miss?) {
-  ui.panel("The tills are counted", padding: (2, 1), () => tills(game.square))
+pub fn show(edit app: App) {
+  draw(app)
+  handle_keys(edit app)
+}
+
+fn draw(app: App) {
+  ui.panel("The tills are counted", padding: (2, 1), () => tills(app.game.square))
   ui.panel("The most profitable loop that anyone missed", height: :fill, padding: (2, 1), () => {
-    match biggest_miss {
-      some(miss) => missed_loop(miss, game.turns[miss.turn])
+    match app.miss {
+      some(miss) => missed_loop(miss, app.game.turns[miss.turn])
       none => ui.text("Nobody missed a profitable loop today.")
     }
   })
@@ -64,4 +70,9 @@ fn missed_loop(miss: Miss, turn: Turn) {
   if closing.loop_profit(turn) is some(made) {
     line(plain("The loop that {walk.walker.title} walked instead made ") + gain(made) + plain("."))
   }
+}
+
+fn handle_keys(edit app: App) {
+  if ui.is_pressed(:char('n'), help: "next market day") { app = app.next_day() }
+  if ui.is_pressed(:char('l'), help: "lookout's tally") { app.screen = :tally }
 }

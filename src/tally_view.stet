@@ -17,7 +17,12 @@ table heading(source: Source) -> [Str; 3] {
   :rivals_other_walks => ["Rivals'", "other", "walks"]
 }
 
-pub fn show(app: App) {
+pub fn show(edit app: App) {
+  draw(app)
+  handle_keys(edit app)
+}
+
+fn draw(app: App) {
   ui.panel("The lookout's tally: today's gains in marks", height: :fill, padding: (2, 1), () => {
     headings = Source.all.map(source => heading(source)) + [["", "", "Total"], ["", "", "Asks"]]
     for at in 0..3 { row("", headings.map(words => faint(words[at]))) }
@@ -45,4 +50,8 @@ fn row(name: Str, cells: [Phrase]) {
       ui.styled_text(cell, wraps: false, align: :right, width: :fixed(column_width))
     }
   })
+}
+
+fn handle_keys(edit app: App) {
+  if ui.is_pressed(:escape, help: "back") { app.screen = :reckoning }
 }

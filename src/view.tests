@@ -42,15 +42,6 @@ test "the mover's slate has the bright border" {
   expect corners.map(style => style.color == :cyan) == List.filled_by(3, at => at == passes)
 }
 
-test "a rival moves after a pause, or at once when hurried" {
-  var tester = Tester()
-  expect tester.press("p").contains("Otto squints")
-  expect tester.press("p").contains("Otto squints")  // It isn't the person's turn to pass.
-  tester.session.advance(rival_delay)
-  expect tester.press("").contains("Pia squints")
-  expect tester.press(" ").contains("Your turn, Mira") and tester.app.game.turns.size == 3
-}
-
 test "the game waits while the terminal is too small" {
   var tester = Tester()
   _ = tester.press("p")

@@ -1,6 +1,7 @@
 // The panel and the keys for planning a walk.
 import extra/term_ui as ui
 import ./app { App }
+import ./board
 import ./coins { Coin, Purse }
 import ./keys { is_backspace_pressed }
 import ./lookout_view
@@ -9,25 +10,11 @@ import ./squares { Square }
 import ./walk_drafts { WalkDraft }
 import ./walks { Walk }
 
-pub fn pack_purse(edit app: App) {
-  (square, walker) = (app.game.square, app.game.mover())
-  line(bold("Which coin goes in the purse?"))
-  for coin in Coin.all {
-    stock = Purse(square.stall(walker).till.count(coin), coin)
-    line(bold("  {coin.letter}") + amount(stock, 9) + faint(" in your till"))
-    if stock.count > 0 and ui.is_pressed(:char(coin.letter)) {
-      app.enter(:walking(WalkDraft(square, walker, coin)))
-    }
-  }
-
-  if ui.is_pressed(:escape, help: "cancel") { app.enter(:choosing) }
-}
-
 // The instructions are in the title, since a walk of four trades leaves no row to spare.
-pub const plan_title = "Walk a purse: the arrows change its size"
+const title = "Walk a purse: the arrows change its size"
 
-pub fn plan(edit app: App, draft: WalkDraft) {
-  draw(app, draft)
+pub fn show(edit app: App, draft: WalkDraft) {
+  board.lower_panel(title, () => draw(app, draft))
   handle_keys(edit app, draft)
 }
 

@@ -67,7 +67,7 @@ test "80 columns show all that 120 do" (seed: u32) {
   }
 
   press_and_compare(edit tester, "\r")
-  expect tester.app.screen is :reckoning(_)
+  expect tester.app.screen is :reckoning
   press_and_compare(edit tester, "l")
   expect tester.app.screen is :tally
 }
