@@ -1,7 +1,6 @@
 // The lookout at the keyboard, on day 7 unless a test names another.
 import ./asks { Asks }
-import ./deals { Deal, deal }
-import ./games { Game }
+import ./samples { day_seven }
 import ./testers { Tester, backspace, down, escape, pass, rows_of }
 
 // All that the lookout says after these keys, with its rows joined.
@@ -57,11 +56,11 @@ test "a walk's warning gives the soonest rival first, and goes when the walk isn
 }
 
 test "a walk's warning names no coins, even in a one-player game" {
-  var tester = Tester("3")
-  _ = tester.press("c85\r{pass}{pass}")
-  with_three = tester.warning_after("wab")
-  tester.app.lineup = :solo
-  expect with_three.contains("Otto's loop") and tester.warning_after("") == with_three
+  var trio = Tester("3")
+  _ = trio.press("c85\r{pass}{pass}")
+  var alone = Tester.playing(trio.app.game, "1")
+  with_three = trio.warning_after("wab")
+  expect with_three.contains("Otto's loop") and alone.warning_after("wab") == with_three
 }
 
 test "in the last round, the warning leaves out the rivals who have had their turn" {
@@ -96,8 +95,7 @@ test "a loop that was asked for can be changed like one that was typed" {
 }
 
 test "a loop that's shown and not walked is still missed" {
-  var tester = Tester("3")
-  tester.app.game = Game(Deal { ..deal(7), travelers: deal(7).travelers[..2] })
+  var tester = Tester.playing(day_seven(turns: 2), "3")
   expect tester.press("c85\rl{escape}{pass}\r").contains("Otto could have set out with 17 Elk")
 }
 
@@ -150,8 +148,7 @@ test "the tally opens from the closing screen, and the next day has new asks" {
 }
 
 test "the tally gives asks only for people" {
-  var tester = Tester("1")
-  tester.app.game = Game(Deal { ..deal(7), travelers: deal(7).travelers[..1] })
+  var tester = Tester.playing(day_seven(turns: 1), "1")
   expect rows_of(tester.press("lp\rl"))[4..7]
     == ["Pia +18 0 0 0 0 +18", "Mira 0 0 0 0 0 0 1", "Otto 0 0 0 0 0 0"]
 }

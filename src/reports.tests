@@ -135,11 +135,11 @@ fn draft_keys(turn: ModelTurn) -> Text? {
   }
 }
 
-// Three people share the keyboard.
-fn open_market(day: ModelDay) -> Tester {
-  var tester = Tester("3")
-  (tester.app.seed, tester.app.game) = (day.number, Game(day.deal))
-  tester
+// Three people share the keyboard, and have played this many of the day's turns.
+fn market_after(day: ModelDay, turns: Size) -> Tester {
+  var game = Game(day.deal)
+  for turn in day.turns[..turns] { game.play(turn.move) }
+  Tester.playing(game, "3", day.number)
 }
 
 fn play(edit tester: Tester, turn: ModelTurn) -> List<Text> {
@@ -154,7 +154,7 @@ fn expect_rows(shown: [Text], expected: [Text]) {
 
 test "after every turn, the board and the news tell what happened" (seed: u32) {
   day = random_day(seed)
-  var tester = open_market(day)
+  var tester = market_after(day, 0)
   for at, turn in day.turns {
     latest = day.turns[..at + 1].last_items(3).flat_map(told => news(told))
     prompt = if at < 23 {
@@ -287,7 +287,7 @@ fn chalk_plan(turn: ModelTurn, coming: [ModelTurn]) -> List<Text> {
 
 test "before a move is made, the screen tells what it would do" (seed: u32) {
   day = random_day(seed)
-  var tester = open_market(day)
+  var tester = market_after(day, 0)
   for at, turn in day.turns {
     if draft_keys(turn) is some(keys) {
       expected = if turn.move is :walk(purse, route) {
@@ -306,7 +306,7 @@ test "before a move is made, the screen tells what it would do" (seed: u32) {
 
 test "a warning that sounds sure is still true when that rival's turn comes" (seed: u32) {
   day = random_day(seed)
-  var tester = open_market(day)
+  var tester = market_after(day, 0)
   for at, turn in day.turns {
     screen = tester.press(draft_keys(turn) else "c")
     for later in day.turns[at + 1..].first_items(2) {
@@ -342,10 +342,10 @@ fn nudge(edit turn: ModelTurn, coin: Int, sign: Int) -> Text {
 
 test "after each nudge the screen tells what its tiles would do, and Enter posts them" (seed: u32) {
   day = random_day(seed)
-  var tester = open_market(day), game = Game(day.deal), rng = random.new(seed)
+  var rng = random.new(seed)
   for at, turn in day.turns {
     if turn.move is :chalk(changes) {
-      var coming = copy day.turns[at..], coin = rng.below(5)
+      var tester = market_after(day, at), coming = copy day.turns[at..], coin = rng.below(5)
       _ = tester.press(chalk_keys(changes))
       for _ in 0..4 {
         if rng.chance(0.4) { coin = rng.below(5) }
@@ -360,9 +360,6 @@ test "after each nudge the screen tells what its tiles would do, and Enter posts
       is_move = coming[0].after_move != turn.before
       expect model_of(tester.app.game.square) == if is_move { coming[0].after } else { turn.before }
     }
-
-    game.play(turn.move)
-    tester.app.game = game
   }
 }
 
@@ -379,7 +376,7 @@ fn lookout_answer(turn: ModelTurn, asks_left: Int) -> List<Text> {
 
 test "an ask opens the model's best loop while asks last, and changes nothing" (seed: u32) {
   day = random_day(seed)
-  var tester = open_market(day), rng = random.new(seed), left = [3, 3, 3]
+  var tester = market_after(day, 0), rng = random.new(seed), left = [3, 3, 3]
   for turn in day.turns {
     if rng.chance(0.5) {
       answer = lookout_answer(turn, left[turn.mover])
@@ -430,8 +427,7 @@ fn missed_loop(turn: ModelTurn, round: Int) -> List<Text> {
 
 test "the closing screen tells the tills, the winners, and who missed what and when" (seed: u32) {
   day = random_day(seed)
-  var tester = open_market(day)
-  for turn in day.turns { tester.app.game.play(turn.move) }
+  var tester = market_after(day, 24)
   shown = rows_of(tester.press("\r"))
 
   var expected = counted_tills(day) + ["The most profitable loop that anyone missed"]
@@ -463,8 +459,7 @@ fn tally_row(day: ModelDay, stall: Int) -> Text {
 
 test "the tally splits each changer's gain as the model does" (seed: u32) {
   day = random_day(seed)
-  var tester = open_market(day)
-  for turn in day.turns { tester.app.game.play(turn.move) }
+  var tester = market_after(day, 24)
   stalls = [0, 1, 2].sorted_by(stall => -day.turns[23].after.worth(stall))
   expect rows_of(tester.press("\rl"))[4..7] == stalls.map(stall => tally_row(day, stall))
 }

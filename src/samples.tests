@@ -1,6 +1,8 @@
-// Squares for the tests to share.
+// Squares and games for the tests to share.
 import random
 import ./coins { Coin, Purse, Till }
+import ./deals { Deal, deal }
+import ./games { Game }
 import ./squares { Changer, Square }
 import ./stalls { Rate, Stall, Tile }
 
@@ -39,15 +41,41 @@ pub fn stock(edit square: Square, changer: Changer, count: Size, coin: Coin) {
   till.add(Purse(count, coin))
 }
 
+// The tiles of a stall's rate for one coin, and how many of that coin its till holds.
+pub data Filling { takes: Tile, pays: Tile, count: Size }
+
+// Sets every rate and every till, asking for a new filling for each coin of each stall.
+pub fn fill(edit square: Square, filling_for: fn(Changer) -> Filling) {
+  for changer in Changer.all {
+    for coin in Coin.all {
+      Filling { takes, pays, count } = filling_for(changer)
+      post(edit square, changer, coin, takes, pays)
+      stock(edit square, changer, count, coin)
+    }
+  }
+}
+
 // Any tiles at all, and tills that are small enough to run out.
 pub fn wild_square(seed: u32) -> Square {
   var rng = random.new(seed), square = fair_square()
-  for changer in Changer.all {
-    for coin in Coin.all {
-      post(edit square, changer, coin, rng.between(1, 9), rng.between(1, 9))
-      stock(edit square, changer, rng.below(25), coin)
-    }
-  }
+  fill(edit square, _ => {
+    Filling { takes: rng.between(1, 9), pays: rng.between(1, 9), count: rng.below(25) }
+  })
 
   square
+}
+
+// Otto pays 4 Cod for 5 Ant, and Pia buys Cod back at the fair 5 Ant for 3. Mira has no Elk.
+pub fn open_loop_square() -> Square {
+  var square = fair_square()
+  post(edit square, :otto, :ant, 5, 4)
+  stock(edit square, :mira, 0, :elk)
+  square
+}
+
+const seventh_deal = deal(7)
+
+// Day 7, on another square, or cut down to its first few turns.
+pub fn day_seven(square: Square = seventh_deal.square, turns: Size = 24) -> Game {
+  Game(Deal { square, travelers: seventh_deal.travelers[..turns] })
 }

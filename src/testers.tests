@@ -2,6 +2,8 @@
 import extra/term_ui as ui
 import extra/tui { Frame }
 import ./app { App }
+import ./deals { deal }
+import ./games { Game }
 import ./view
 
 pub const up = "\x1b[A"
@@ -17,8 +19,14 @@ pub const pass = "p\r"
 
 pub data Tester { app: App, session: ui.Session }
 
+// Deals the day, and presses a key on the title screen.
 pub fn Tester.new(title_key: Str = "1", day: u32 = 7) -> Tester {
-  var tester = Tester { app: App(day), session: ui.Session.new((80, 24)) }
+  Tester.playing(Game(deal(day)), title_key, day)
+}
+
+// The same for a game of the test's own, where `day` is only the number that's shown.
+pub fn Tester.playing(take game: Game, title_key: Str = "1", day: u32 = 7) -> Tester {
+  var tester = Tester { app: App { seed: day, game }, session: ui.Session.new((80, 24)) }
   _ = tester.press(title_key)
   tester
 }

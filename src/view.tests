@@ -1,9 +1,7 @@
 import random { Rng }
 import extra/tui { Color, Event, Run }
 import ./coins { Coin }
-import ./deals { Deal, deal }
-import ./games { Game }
-import ./samples { fair_square, post, stock }
+import ./samples { day_seven, fair_square, open_loop_square, stock }
 import ./testers { Tester, backspace, ctrl_h, down, escape, left, pass, purse_keys, right, up }
 
 test "the board shows each slate, each till and the travelers' routes" {
@@ -29,7 +27,7 @@ fn red_words(rows: [List<Run>]) -> List<Text> {
 }
 
 test "just the empty tills and the rates over 100% are red" {
-  var tester = with_open_loop()
+  var tester = Tester.playing(day_seven(open_loop_square()))
   slates = tester.frame_after("").runs()[1..9]
   expect red_words(slates) == ["133%", "0"]
 }
@@ -90,17 +88,8 @@ test "typing the tiles that are already there isn't a move" {
   expect tester.press("c83\r").contains("0 of 2 tiles changed. Change a tile first.")
 }
 
-// Otto pays 4 Cod for 5 Ant, and Pia buys Cod back at the fair 5 Ant for 3. Mira has no Elk.
-fn with_open_loop() -> Tester {
-  var tester = Tester(), square = fair_square()
-  post(edit square, :otto, :ant, 5, 4)
-  stock(edit square, :mira, 0, :elk)
-  tester.app.game = Game(Deal { ..deal(7), square })
-  tester
-}
-
 test "a loop is typed as its coins, and gets the best purse" {
-  var tester = with_open_loop()
+  var tester = Tester.playing(day_seven(open_loop_square()))
   screen = tester.press("waca")
   expect screen.contains("Otto  [5]Ant→[4]Cod    23 Ant →  18 Cod")
   expect screen.contains("A profitable loop: +21")
@@ -108,7 +97,7 @@ test "a loop is typed as its coins, and gets the best purse" {
 }
 
 test "the same loop isn't called profitable with a purse that's too large or too small" {
-  var tester = with_open_loop()
+  var tester = Tester.playing(day_seven(open_loop_square()))
   too_large = tester.press("waca{up}{up}")
   expect too_large.contains("24 Cod →  30 Ant  not 40: the till runs dry")
   expect too_large.contains("A loop, but it doesn't pay: 0")
@@ -119,18 +108,18 @@ test "the same loop isn't called profitable with a purse that's too large or too
 }
 
 test "a walk may end in another coin, and keeps a purse that was sized by hand" {
-  var tester = with_open_loop()
+  var tester = Tester.playing(day_seven(open_loop_square()))
   expect tester.press("wa{down.repeat(4)}c").contains("Not a loop, so you'd tip 6 Ant: -8")
   expect tester.press("\r").contains("Mira walks 10 Ant Otto→ 8 Cod -8")
 }
 
 test "once the best purse is asked for, it follows the route again" {
-  var tester = with_open_loop()
+  var tester = Tester.playing(day_seven(open_loop_square()))
   expect tester.press("wac{left}fa").contains("A profitable loop: +21")
 }
 
 test "a walk that isn't allowed says why, and can't be started" {
-  var tester = with_open_loop()
+  var tester = Tester.playing(day_seven(open_loop_square()))
   (keys, message) = each(
     ("we\r", "Which coin goes in the purse?"),
     ("wab\r", "You can't get Bee next."),
@@ -142,7 +131,7 @@ test "a walk that isn't allowed says why, and can't be started" {
 }
 
 test "Backspace takes back a trade, and then the purse" {
-  var tester = with_open_loop()
+  var tester = Tester.playing(day_seven(open_loop_square()))
   one_trade = tester.press("wac")
   expect tester.press("a{backspace}") == one_trade
   expect tester.press("{backspace}{backspace}").contains("Which coin")
@@ -179,8 +168,7 @@ test "both codes for Backspace do the same, on any screen" (seed: u16) {
 }
 
 test "after the last traveler, the tills are valued and the missed loop is shown" {
-  var tester = with_open_loop()
-  tester.app.game = Game(Deal { square: tester.app.game.square, travelers: deal(7).travelers[..1] })
+  var tester = Tester.playing(day_seven(open_loop_square(), turns: 1))
   expect tester.press("waca{down}{down}\r").contains("The closing bell rings.")
 
   screen = tester.press("\r")
@@ -194,8 +182,7 @@ test "after the last traveler, the tills are valued and the missed loop is shown
 }
 
 test "a day may end in a tie, with no loop missed" {
-  var tester = Tester()
-  tester.app.game = Game(Deal { square: fair_square(), travelers: [] })
+  var tester = Tester.playing(day_seven(fair_square(), turns: 0))
   screen = tester.press("\r")
   expect screen.contains("Mira and Otto and Pia share the win.")
     and screen.contains("Nobody missed")
@@ -316,8 +303,7 @@ test "the rivals wait while the rules or the question about quitting are up" {
 }
 
 test "random keys never leave a line that's cut off" (seed: u16) {
-  var tester = Tester("3"), rng = random.new(seed)
-  tester.app.game = Game(deal(seed))
+  var tester = Tester("3", seed), rng = random.new(seed)
   for _ in 0..350 {
     tester.session.send_event(random_key(tester, edit rng))
     expect not tester.press("").replace("slates…", "").contains("…")
@@ -335,14 +321,12 @@ test "while chalking, a person sees how their stall stands with each traveler" {
 }
 
 test "the last day's number fits in the heading, and day 0 follows it" {
-  var tester = Tester()
-  tester.app = App(4_294_967_295)
+  var tester = Tester("", 4_294_967_295)
   expect tester.press("1").lines()[0].ends_with("Elk 7") and tester.app.next_day().seed == 0
 }
 
 test "a day's number of ten digits doesn't run into the words beside it" {
-  var tester = Tester()
-  tester.app = App(1_799_377_103)
+  var tester = Tester("", 1_799_377_103)
   expect tester.press("1").contains("day 1799377103 Worth in marks:")
 }
 
@@ -362,10 +346,10 @@ test "the news tells all of a long walk with large purses" {
 }
 
 test "the widest news that there can be fits" {
-  var tester = Tester(), square = fair_square()
+  var square = fair_square()
   stock(edit square, :mira, 400, :elk)
   for coin in Coin.all { stock(edit square, :otto, 200, coin) }
-  tester.app.game = Game(Deal { ..deal(7), square })
+  var tester = Tester.playing(day_seven(square))
   expect tester.press("wedbac{purse_keys(300, 400)}\r")
     .contains("Mira walks 300 Elk Otto→200 Doe Otto→200 Bee Otto→200 Ant Otto→120 Cod -1542")
 }

@@ -1,6 +1,7 @@
 import ./coins { Purse }
-import ./deals { Deal, deal }
+import ./deals { deal }
 import ./moves { Change, Slot }
+import ./samples { day_seven }
 
 const eight_for_five: Move = :chalk([
   Change { slot: Slot { handed_in: :ant, side: :takes }, tile: 8 },
@@ -30,7 +31,7 @@ test "a warning waits for this turn's traveler" {
 
 test "just the rivals who have a turn left are warned of" {
   (turns, rivals) = each((1, 0), (2, 1), (3, 2), (4, 2))
-  game = Game(Deal { ..deal(7), travelers: deal(7).travelers[..turns] })
+  game = day_seven(turns: turns)
   given = warnings_for(game, :pass) else panic("a pass is always allowed")
   expect given.map(warning => warning.rival) == Changer.all[1..1 + rivals]
 }

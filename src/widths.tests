@@ -5,7 +5,7 @@ import random { Rng }
 import ./coins { Coin, Purse }
 import ./deals { Deal, deal }
 import ./games { Game }
-import ./samples { fair_square, post, stock }
+import ./samples { Filling, fair_square, fill, stock }
 import ./squares { Changer }
 import ./stalls { Stall, all_rates }
 import ./testers { Tester, escape, purse_keys, rows_of }
@@ -16,12 +16,9 @@ import ./travelers { Traveler }
 fn rich_deal(edit rng: Rng, seed: u32) -> Deal {
   var rich = deal(seed)
   rich.travelers.truncate(3)
-  for changer in Changer.all {
-    for coin in Coin.all {
-      post(edit rich.square, changer, coin, rng.between(1, 9), rng.between(1, 9))
-      stock(edit rich.square, changer, rng.between(100, 300), coin)
-    }
-  }
+  fill(edit rich.square, _ => {
+    Filling { takes: rng.between(1, 9), pays: rng.between(1, 9), count: rng.between(100, 300) }
+  })
 
   rich
 }
@@ -59,8 +56,8 @@ fn try_a_long_walk(edit tester: Tester, edit rng: Rng) {
 }
 
 test "80 columns show all that 120 do" (seed: u32) {
-  var tester = Tester("3"), rng = random.new(seed)
-  (tester.app.seed, tester.app.game) = (u32.max_value(), Game(rich_deal(edit rng, seed)))
+  var rng = random.new(seed)
+  var tester = Tester.playing(Game(rich_deal(edit rng, seed)), "3", u32.max_value())
   while not tester.app.game.is_over() {
     try_a_rate(edit tester, edit rng)
     try_a_long_walk(edit tester, edit rng)
@@ -73,15 +70,12 @@ test "80 columns show all that 120 do" (seed: u32) {
 }
 
 test "the widest warnings fit, beside new tiles or a walk of four trades" {
-  var tester = Tester("1"), lavish = deal(7)
-  for changer in Changer.all {
-    for coin in Coin.all {
-      post(edit lavish.square, changer, coin, 1, if changer is :mira { 9 } else { 1 })
-      stock(edit lavish.square, changer, 400, coin)
-    }
-  }
+  var lavish = deal(7)
+  fill(edit lavish.square, changer => {
+    Filling { takes: 1, pays: if changer is :mira { 9 } else { 1 }, count: 400 }
+  })
 
-  tester.app.game = Game(lavish)
+  var tester = Tester.playing(Game(lavish), "1")
   press_and_compare(edit tester, "c")
   expect tester.press("").count("to Mira. It goes") == 2
 
@@ -91,17 +85,11 @@ test "the widest warnings fit, beside new tiles or a walk of four trades" {
 }
 
 test "the widest route fits beside the name of a till that runs dry" {
-  var tester = Tester("3"), square = fair_square()
-  for changer in Changer.all {
-    for coin in Coin.all {
-      post(edit square, changer, coin, 1, 9)
-      stock(edit square, changer, 200, coin)
-    }
-  }
-
+  var square = fair_square()
+  fill(edit square, _ => Filling { takes: 1, pays: 9, count: 200 })
   stock(edit square, :pia, 0, :doe)  // This keeps the shortest name off the route.
   shepherd = Traveler { title: "Shepherd", purse: Purse(14, :ant), needs: :bee }
-  tester.app.game = Game(Deal { square, travelers: [shepherd] })
+  var tester = Tester.playing(Game(Deal { square, travelers: [shepherd] }), "3")
   expect tester.press("c")
     .contains("Shepherd 14 Ant Otto→ 126 Cod Mira→ 200 Doe Otto→ 200 Bee  Otto runs dry")
 }
@@ -125,18 +113,15 @@ test "a rate of four digits leaves its row in line with the one beneath it" {
 }
 
 test "tiles and counts stay under their headings, at any rate and width" (seed: u32, extra: u8) {
-  var tester = Tester("3"), day = deal(seed), rng = random.new(seed)
-  tester.session.resize((80 + Int(extra), 24))
+  var day = deal(seed), rng = random.new(seed)
   for tiles in all_rates(:ant) {
-    for changer in Changer.all {
-      for coin in Coin.all {
-        post(edit day.square, changer, coin, tiles.takes, tiles.pays)
-        stock(edit day.square, changer, rng.below(10.pow(rng.between(1, 3))), coin)
-      }
-    }
+    fill(edit day.square, _ => {
+      Filling { takes: tiles.takes, pays: tiles.pays, count: rng.below(10.pow(rng.between(1, 3))) }
+    })
 
-    tester.app.game = Game(day)
-    screen = tester.press("")
+    var tester = Tester.playing(Game(day), "")
+    tester.session.resize((80 + Int(extra), 24))
+    screen = tester.press("3")
     for changer in Changer.all {
       expect_in_line(slate_rows(screen, changer), day.square.stall(changer))
     }
