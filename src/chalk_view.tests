@@ -1,9 +1,49 @@
 // Chalking at the keyboard, on day 7 unless a test names another.
-import ./testers { Tester, backspace, escape, pass, right, rows_of }
+import ./testers { Tester, backspace, down, escape, left, pass, right, rows_of, up }
 
 const no_further = "can go no further"
 const needs_both = "That nudge needs both tiles. Type one instead."
 const put_one_back = "Put one back before you change another."
+
+// Typing tiles.
+
+test "the cursor is on just one tile, of the mover's own slate" {
+  var tester = Tester("3")
+
+  // Otto's [7]Bee→[4]Elk
+  expect ui.highlighted_text(tester.frame_after("{pass}cb{right}")) == "[4]"
+}
+
+test "a rate that's being tried out changes the travelers' routes, and Escape drops it" {
+  var tester = Tester()
+  opening = tester.press("")
+  expect opening.contains("Drover   needs Doe  8 Ant Pia→ 4 Doe")
+  expect tester.press("c85").contains("Drover   needs Doe  8 Ant Mira→ 5 Elk Mira→ 5 Doe")
+  expect tester.press(escape) == opening
+}
+
+test "the two tiles may be in different rates" {
+  var tester = Tester()
+  screen = tester.press("c{down}{right}8{up}{up}{left}6\r")
+  expect screen.contains("Mira chalks [7]Bee→[8]Ant (85%) and [6]Elk→[5]Doe (71%)")
+}
+
+test "typing the tiles that are already there isn't a move" {
+  var tester = Tester()
+  expect tester.press("c83\r").contains("0 of 2 tiles changed. Change a tile first.")
+}
+
+test "Backspace puts back only the rate under the cursor" {
+  var tester = Tester()
+  expect tester.press("c1b3{backspace}\r").contains("Mira chalks [1]Ant→[3]Elk (700%)  ")
+}
+
+test "a third tile is refused until one is put back" {
+  var tester = Tester()
+  screen = tester.press("c12b3")
+  expect screen.contains("Put one back") and screen.contains("[7]Bee→[9]Ant")
+  expect tester.press("a{backspace}b34\r").contains("Mira chalks [3]Bee→[4]Ant (100%) ")
+}
 
 test "with two tiles changed, the posted tile can still be typed, and no other" {
   var tester = Tester("1")
@@ -23,6 +63,8 @@ test "a refusal stays up until a key moves the cursor or changes a tile" {
   expect tester.press(right) == refused
   expect not tester.press(each("a", backspace)).contains(put_one_back)
 }
+
+// Nudging a rate.
 
 // The marks that the Scholar's visit would make the mover.
 fn from_scholar(screen: Str) -> Int? {
@@ -142,6 +184,18 @@ test "the nudge keys do nothing on other screens" {
 test "the chalking screen names the nudge keys" {
   var tester = Tester("1")
   expect tester.press("c").contains("+ (or =) and - nudge ─")
+}
+
+// The travelers' routes through the mover's stall.
+
+test "while chalking, a person sees how their stall stands with each traveler" {
+  var tester = Tester()
+  screen = tester.press("c")
+  expect screen.contains("Drover   8 Ant Mira→ 3 Elk Mira→ 3 Doe  beaten by 1")
+  expect screen.lines().last()
+    == "enter post  backspace undo this rate  escape cancel  ? rules  q quit"
+  expect tester.press("84").contains("Drover   8 Ant Mira→ 4 Elk Mira→ 4 Doe  loses a tie")
+  expect tester.press("85").contains("Drover   8 Ant Mira→ 5 Elk Mira→ 5 Doe  wins")
 }
 
 // The traveler's route through the mover's stall, once three people have passed this many turns.

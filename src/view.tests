@@ -50,100 +50,6 @@ test "the game waits while the terminal is too small" {
   expect tester.app.game.turns.size == 1 and tester.session.has_quit()
 }
 
-test "a rate that's being tried out changes the travelers' routes, and Escape drops it" {
-  var tester = Tester()
-  opening = tester.press("")
-  expect opening.contains("Drover   needs Doe  8 Ant Pia→ 4 Doe")
-  expect tester.press("c85").contains("Drover   needs Doe  8 Ant Mira→ 5 Elk Mira→ 5 Doe")
-  expect tester.press(escape) == opening
-}
-
-test "the two tiles may be in different rates" {
-  var tester = Tester()
-  screen = tester.press("c{down}{right}8{up}{up}{left}6\r")
-  expect screen.contains("Mira chalks [7]Bee→[8]Ant (85%) and [6]Elk→[5]Doe (71%)")
-}
-
-test "a third tile is refused until one is put back" {
-  var tester = Tester()
-  screen = tester.press("c12b3")
-  expect screen.contains("Put one back") and screen.contains("[7]Bee→[9]Ant")
-  expect tester.press("a{backspace}b34\r").contains("Mira chalks [3]Bee→[4]Ant (100%) ")
-}
-
-test "Backspace puts back only the rate under the cursor" {
-  var tester = Tester()
-  expect tester.press("c1b3{backspace}\r").contains("Mira chalks [1]Ant→[3]Elk (700%)  ")
-}
-
-test "the cursor is on just one tile, of the mover's own slate" {
-  var tester = Tester("3")
-
-  // Otto's [7]Bee→[4]Elk
-  expect ui.highlighted_text(tester.frame_after("{pass}cb{right}")) == "[4]"
-}
-
-test "typing the tiles that are already there isn't a move" {
-  var tester = Tester()
-  expect tester.press("c83\r").contains("0 of 2 tiles changed. Change a tile first.")
-}
-
-test "a loop is typed as its coins, and gets the best purse" {
-  var tester = Tester.playing(day_seven(open_loop_square()))
-  screen = tester.press("waca")
-  expect screen.contains("Otto  [5]Ant→[4]Cod    23 Ant →  18 Cod")
-  expect screen.contains("A profitable loop: +21")
-  expect tester.press("\r").contains("Mira loops 23 Ant Otto→ 18 Cod Pia→ 30 Ant +21")
-}
-
-test "the same loop isn't called profitable with a purse that's too large or too small" {
-  var tester = Tester.playing(day_seven(open_loop_square()))
-  too_large = tester.press("waca{up}{up}")
-  expect too_large.contains("24 Cod →  30 Ant  not 40: the till runs dry")
-  expect too_large.contains("A loop, but it doesn't pay: 0")
-
-  too_small = tester.press("{down.repeat(6)}{right.repeat(3)}{left}")
-  expect too_small.contains("Set out with 2 Ant") and too_small.contains("it doesn't pay: -3")
-  expect tester.press("f").contains("A profitable loop: +21")
-}
-
-test "a walk may end in another coin, and keeps a purse that was sized by hand" {
-  var tester = Tester.playing(day_seven(open_loop_square()))
-  expect tester.press("wa{down.repeat(4)}c").contains("Not a loop, so you'd tip 6 Ant: -8")
-  expect tester.press("\r").contains("Mira walks 10 Ant Otto→ 8 Cod -8")
-}
-
-test "once the best purse is asked for, it follows the route again" {
-  var tester = Tester.playing(day_seven(open_loop_square()))
-  expect tester.press("wac{left}fa").contains("A profitable loop: +21")
-}
-
-test "a walk that isn't allowed says why, and can't be started" {
-  var tester = Tester.playing(day_seven(open_loop_square()))
-  (keys, message) = each(
-    ("we\r", "Which coin goes in the purse?"),
-    ("wab\r", "You can't get Bee next."),
-    ("wac{up}{up}\r", "Your till can't cover"),
-    ("wac{down.repeat(6)}\r", "would come back empty"),
-    ("wacacac", "That's as far as a walk can go."),
-  )
-  expect tester.press(keys).contains(message) and tester.app.game.turns.is_empty()
-}
-
-test "Backspace takes back a trade, and then the purse" {
-  var tester = Tester.playing(day_seven(open_loop_square()))
-  one_trade = tester.press("wac")
-  expect tester.press("a{backspace}") == one_trade
-  expect tester.press("{backspace}{backspace}").contains("Which coin")
-}
-
-test "taking back a walk's first trade puts the purse back too" {
-  var tester = Tester()
-  expect tester.press("wa").contains("Set out with 30 Ant")
-  expect tester.press("b").contains("Set out with 3 Ant")
-  expect tester.press(backspace).contains("Set out with 30 Ant")
-}
-
 test "Backspace works on a terminal that sends it as Ctrl-H" {
   var tester = Tester()
   expect tester.press("c5{ctrl_h}").contains("0 of 2 tiles changed")
@@ -308,16 +214,6 @@ test "random keys never leave a line that's cut off" (seed: u16) {
     tester.session.send_event(random_key(tester, edit rng))
     expect not tester.press("").replace("slates…", "").contains("…")
   }
-}
-
-test "while chalking, a person sees how their stall stands with each traveler" {
-  var tester = Tester()
-  screen = tester.press("c")
-  expect screen.contains("Drover   8 Ant Mira→ 3 Elk Mira→ 3 Doe  beaten by 1")
-  expect screen.lines().last()
-    == "enter post  backspace undo this rate  escape cancel  ? rules  q quit"
-  expect tester.press("84").contains("Drover   8 Ant Mira→ 4 Elk Mira→ 4 Doe  loses a tie")
-  expect tester.press("85").contains("Drover   8 Ant Mira→ 5 Elk Mira→ 5 Doe  wins")
 }
 
 test "the last day's number fits in the heading, and day 0 follows it" {
