@@ -1,6 +1,7 @@
 // Runs the view with no terminal, for the tests to share.
+import random { Rng }
 import extra/term_ui as ui
-import extra/tui { Frame }
+import extra/tui { Event, Frame }
 import ./app { App }
 import ./deals { deal }
 import ./games { Game }
@@ -37,6 +38,12 @@ pub fn Tester.press(edit self, keys: Str) -> Text { @frame_after(keys).text() }
 pub fn Tester.frame_after(edit self, keys: Str) -> Frame {
   @session.send_keys(keys, uses_alt: false)
   @session.render((edit provider) => with ui.View = edit provider { view.show(edit @app) })
+}
+
+// Any key that the screen listens for, but the one that leaves the game.
+pub fn Tester.random_key(self, edit rng: Rng) -> Event {
+  events = @session.active_events().filter(event => event is not :key(:char('y'), _))
+  events[rng.below(events.size)]
 }
 
 // The arrows that set a purse to `count`, from any size up to `most`.
