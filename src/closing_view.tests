@@ -1,5 +1,34 @@
 // The count of the tills, the missed loop, and the way on to the next day.
-import ./testers { Tester, pass, rows_of }
+import ./samples { day_seven, fair_square, open_loop_square }
+import ./testers { Tester, down, pass, rows_of }
+
+test "a day has eight rounds, and then another can be played" {
+  var tester = Tester("3")
+  expect tester.press(pass.repeat(23)).contains("Round 8 of 8")
+  expect tester.press("{pass}\r").contains("The tills are counted")
+  expect tester.press("n1").contains("Round 1 of 8, day 8")
+}
+
+test "after the last traveler, the tills are valued and the missed loop is shown" {
+  var tester = Tester.playing(day_seven(open_loop_square(), turns: 1))
+  expect tester.press("waca{down}{down}\r").contains("The closing bell rings.")
+
+  screen = tester.press("\r")
+  expect screen.contains("Mira       36       30       36       25        0       558   -192")
+
+  // The same circle pays more if it starts from Cod.
+  expect screen.contains("In round 1, Mira could have set out with 18 Cod:")
+  expect screen.contains("Pia   [3]Cod→[5]Ant    18 Cod →  30 Ant")
+  expect screen.contains("That's 6 Cod for nothing, or +30 in marks.")
+  expect screen.contains("The loop that Mira walked instead made +9.")
+}
+
+test "a day may end in a tie, with no loop missed" {
+  var tester = Tester.playing(day_seven(fair_square(), turns: 0))
+  screen = tester.press("\r")
+  expect screen.contains("Mira and Otto and Pia share the win.")
+    and screen.contains("Nobody missed")
+}
 
 // Each changer's name and marks, in the order of the count.
 fn standings(screen: Str) -> List<Text> {

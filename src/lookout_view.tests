@@ -130,29 +130,6 @@ test "the lookout can be asked only while a person is choosing a move" {
   expect tester.press("l") == screen and tester.app.asks == Asks.new()
 }
 
-test "the tally opens from the closing screen, and the next day has new asks" {
-  var tester = Tester("3")
-  closing = tester.press("c85\rl{escape}l{escape}l\rwab\r{pass.repeat(21)}\r")
-  expect rows_of(tester.press("l"))[1..7] == [
-    "Rivals'",
-    "Own Other Rivals' other",
-    "Travelers loops walks loops walks Total Asks",
-    "Pia +305 0 -19 +19 0 +305 0",
-    "Otto +238 +21 0 0 +19 +278 1",
-    "Mira +238 0 0 -40 0 +198 0",
-  ]
-
-  expect tester.press(escape) == closing
-  screen = tester.press("n3{pass}")
-  expect screen.contains("day 8") and screen.contains("Your turn, Otto. Asks left: 3.")
-}
-
-test "the tally gives asks only for people" {
-  var tester = Tester.playing(day_seven(turns: 1), "1")
-  expect rows_of(tester.press("lp\rl"))[4..7]
-    == ["Pia +18 0 0 0 0 +18", "Mira 0 0 0 0 0 0 1", "Otto 0 0 0 0 0 0"]
-}
-
 test "the key help offers the lookout on a person's turn and at closing" {
   var tester = Tester("3")
   expect tester.press("").lines().last()

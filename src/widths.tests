@@ -5,10 +5,10 @@ import random { Rng }
 import ./coins { Coin, Purse }
 import ./deals { Deal, deal }
 import ./games { Game }
-import ./samples { Filling, fair_square, fill, stock }
+import ./samples { Filling, day_seven, fair_square, fill, stock }
 import ./squares { Changer }
 import ./stalls { Stall, all_rates }
-import ./testers { Tester, escape, purse_keys, rows_of }
+import ./testers { Tester, escape, pass, purse_keys, rows_of }
 import ./travelers { Traveler }
 
 // A day of one round, with three digits in every count. No count has four, since the square opens
@@ -69,6 +69,14 @@ test "80 columns show all that 120 do" (seed: u32) {
   expect tester.app.screen is :tally
 }
 
+test "random keys never leave a line that's cut off" (seed: u16) {
+  var tester = Tester("3", seed), rng = random.new(seed)
+  for _ in 0..350 {
+    tester.session.send_event(tester.random_key(edit rng))
+    expect not tester.press("").replace("slates…", "").contains("…")
+  }
+}
+
 test "the widest warnings fit, beside new tiles or a walk of four trades" {
   var lavish = deal(7)
   fill(edit lavish.square, changer => {
@@ -94,15 +102,51 @@ test "the widest route fits beside the name of a till that runs dry" {
     .contains("Shepherd 14 Ant Otto→ 126 Cod Mira→ 200 Doe Otto→ 200 Bee  Otto runs dry")
 }
 
+test "the last day's number fits in the heading, and day 0 follows it" {
+  var tester = Tester("", 4_294_967_295)
+  expect tester.press("1").lines()[0].ends_with("Elk 7") and tester.app.next_day().seed == 0
+}
+
+test "a day's number of ten digits doesn't run into the words beside it" {
+  var tester = Tester("", 1_799_377_103)
+  expect tester.press("1").contains("day 1799377103 Worth in marks:")
+}
+
+test "the news tells all of a long walk with large purses" {
+  var tester = Tester("3")
+  rounds: List<Text> = [
+    "{pass}cd55\r{pass}",
+    "{pass}ca55\rwdc{purse_keys(42, 200)}\r",
+    "{pass}{pass}wec{purse_keys(22, 200)}\r",
+    pass.repeat(3),
+    "{pass}cc22\r{pass}",
+    pass.repeat(3),
+    pass.repeat(3),
+    "wdabec{purse_keys(102, 200)}\r",
+  ]
+  expect tester.press(rounds.join("")).contains(" Cod -573 ")
+}
+
+test "the widest news that there can be fits" {
+  var square = fair_square()
+  stock(edit square, :mira, 400, :elk)
+  for coin in Coin.all { stock(edit square, :otto, 200, coin) }
+  var tester = Tester.playing(day_seven(square))
+  expect tester.press("wedbac{purse_keys(300, 400)}\r")
+    .contains("Mira walks 300 Elk Otto→200 Doe Otto→200 Bee Otto→200 Ant Otto→120 Cod -1542")
+}
+
 // The heading and the five lines of a changer's slate, from border to border.
 fn slate_rows(screen: Str, changer: Changer) -> List<Text> {
   screen.lines()[2..8].map(row => copy row.split_text("│").list()[2 * Int(changer) + 1])
 }
 
-test "a rate of four digits leaves its row in line with the one beneath it" {
+test "a rate of four digits keeps clear of its count, and leaves its row in line" {
   var tester = Tester("3")
   tester.session.resize((each(80, 81, 84, 100), 24))
-  screen = tester.press("c19\r".repeat(3))
+  expect tester.press("c19").contains("[1]Ant→[9]Elk  30 2100%")
+
+  screen = tester.press("\rc19\rc19\r")
   for at, percent in [" 2100%", " 1200%", " 1800%"] {
     rows = slate_rows(screen, Changer.all[at])
     expect rows[1].find('[') == rows[2].find('[')
