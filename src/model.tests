@@ -106,6 +106,22 @@ fn Outing.move(self) -> Move {
   :walk(Purse(@count, Coin.all[@coin]), @route.map(stall => Changer.all[stall]))
 }
 
+// A stall takes `count` of `coin`. Its tiles promise `owed` of `paid_in`, and it pays `paid`.
+pub data ModelTrade { stall: Int, count: Int, coin: Int, owed: Int, paid: Int, paid_in: Int }
+
+pub fn Model.trades(self, outing: Outing) -> List<ModelTrade> {
+  var trades = List<ModelTrade>(), count = outing.count, coin = outing.coin
+  for at, stall in outing.route {
+    line = 5 * stall + coin
+    owed = count * @pays[line] / @takes[line]
+    (paid, paid_in) = @quote(outing.count, outing.coin, outing.route[..at + 1])
+    trades.push(ModelTrade { stall, count, coin, owed, paid, paid_in })
+    (count, coin) = (paid, paid_in)
+  }
+
+  trades
+}
+
 // Returns none if the walk isn't allowed.
 pub fn Model.after_walk(self, walker: Int, outing: Outing) -> Model? {
   (count, coin, route) = (outing.count, outing.coin, outing.route)

@@ -27,9 +27,8 @@ fn percent(model: Model, line: Int) -> Int {
 
 fn journey(model: Model, outing: Outing) -> Text {
   var text = "{outing.count} {coins[outing.coin]}"
-  for at, stall in outing.route {
-    (count, coin) = model.quote(outing.count, outing.coin, outing.route[..at + 1])
-    text.add(" {names[stall]}→ {count} {coins[coin]}")
+  for trade in model.trades(outing) {
+    text.add(" {names[trade.stall]}→ {trade.paid} {coins[trade.paid_in]}")
   }
 
   text
@@ -117,11 +116,7 @@ fn chalk_keys(changes: Changes) -> Text {
 
 fn walk_keys(model: Model, walker: Int, outing: Outing) -> Text {
   var keys = "w{letters[outing.coin]}"
-  for trades in 1..=outing.route.size {
-    (_, coin) = model.quote(outing.count, outing.coin, outing.route[..trades])
-    keys.add(letters[coin])
-  }
-
+  for trade in model.trades(outing) { keys.add(letters[trade.paid_in]) }
   keys + purse_keys(outing.count, model.tills[5 * walker + outing.coin])
 }
 
@@ -172,41 +167,43 @@ test "after every turn, the board and the news tell what happened" (seed: u32) {
 
 // A row for each trade of the walk.
 fn receipts(model: Model, outing: Outing) -> List<Text> {
-  var rows = List<Text>(), count = outing.count, coin = outing.coin
-  for at, stall in outing.route {
-    line = 5 * stall + coin
-    (paid, paid_in) = model.quote(outing.count, outing.coin, outing.route[..at + 1])
-    owed = count * model.pays[line] / model.takes[line]
-    trade = "{count} {coins[coin]} → {paid} {coins[paid_in]}"
-    warning: Text = if paid == owed { "" } else { " not {owed}: the till runs dry" }
-    rows.push("{names[stall]} {rate(model, line)} {trade}{warning}")
-    (count, coin) = (paid, paid_in)
-  }
-
-  rows
+  model.trades(outing).map(trade => {
+    posted = rate(model, 5 * trade.stall + trade.coin)
+    amounts = "{trade.count} {coins[trade.coin]} → {trade.paid} {coins[trade.paid_in]}"
+    row = "{names[trade.stall]} {posted} {amounts}"
+    if trade.paid == trade.owed { row } else { "{row} not {trade.owed}: the till runs dry" }
+  })
 }
 
 // What the lookout says of those who move next. `coming` starts with the turn that's being planned.
 fn lookout(coming: [ModelTurn]) -> List<Text> {
-  (square, mover) = (coming[0].after, coming[0].mover)
-  var said = coming[1..].first_items(2).map(later => warning(square, later.mover, mover))
-  if said.size == 2 {
-    said[1] = said[1].replace("'s loop", " may get").replace("loop.", "loop yet.")
-  }
-
-  if said.is_empty() { said.push("No rival has a turn left.") }
-  said[0] = "Lookout: {said[0]}"
+  (model, mover) = (coming[0].after, coming[0].mover)
+  next = coming.get(1) else return ["Lookout: No rival has a turn left."]
+  var said: List<Text> = ["Lookout: {sure_warning(model, next.mover, mover)}"]
+  if coming.get(2) is some(later) { said.push(guessed_warning(model, later.mover, mover)) }
   said
 }
 
-fn warning(model: Model, rival: Int, mover: Int) -> Text {
-  best = model.best_loop(rival) else return "{names[rival]} has no profitable loop."
-  walked = model.after_walk(rival, best.outing) else panic("the model's loop is allowed")
-  change = walked.worth(mover) - model.worth(mover)
-  "{names[rival]}'s loop +{best.profit}, {signed(change)} to {names[mover]}."
+fn sure_warning(model: Model, rival: Int, mover: Int) -> Text {
+  figures = threat(model, rival, mover) else return "{names[rival]} has no profitable loop."
+  "{names[rival]}'s loop {figures}."
 }
 
-fn walk_plan(turn: ModelTurn, coming: [ModelTurn], outing: Outing) -> List<Text> {
+fn guessed_warning(model: Model, rival: Int, mover: Int) -> Text {
+  figures = threat(model, rival, mover) else return "{names[rival]} has no profitable loop yet."
+  "{names[rival]} may get {figures}."
+}
+
+// What the rival's best loop makes, and what it does to the mover's till.
+fn threat(model: Model, rival: Int, mover: Int) -> Text? {
+  best = try model.best_loop(rival)
+  walked = model.after_walk(rival, best.outing) else panic("the model's loop is allowed")
+  change = walked.worth(mover) - model.worth(mover)
+  "+{best.profit}, {signed(change)} to {names[mover]}"
+}
+
+fn walk_plan(coming: [ModelTurn], outing: Outing) -> List<Text> {
+  turn = coming[0]
   coin = coins[outing.coin]
   gain = turn.after_move.worth(turn.mover) - turn.before.worth(turn.mover)
   verdict: Text = match turn.looped {
@@ -235,13 +232,10 @@ fn next_trades(turn: ModelTurn, outing: Outing) -> Text {
 
 // The last stall that pays less than it owes, from the mover's last trade on.
 fn dry_stall(model: Model, outing: Outing, mover: Int) -> Int? {
-  var dry: Int? = none, count = outing.count, coin = outing.coin
-  for at, stall in outing.route {
-    line = 5 * stall + coin
-    (paid, paid_in) = model.quote(outing.count, outing.coin, outing.route[..at + 1])
-    if stall == mover { dry = none }
-    if (paid + 1) * model.takes[line] <= count * model.pays[line] { dry = stall }
-    (count, coin) = (paid, paid_in)
+  var dry: Int? = none
+  for trade in model.trades(outing) {
+    if trade.stall == mover { dry = none }
+    if trade.paid < trade.owed { dry = trade.stall }
   }
 
   dry
@@ -269,7 +263,8 @@ fn bid(model: Model, traveler: Traveler, taken: [Int], stall: Int) -> Text {
   "{journey(model, trip(traveler, best))} {standing}"
 }
 
-fn chalk_plan(turn: ModelTurn, coming: [ModelTurn]) -> List<Text> {
+fn chalk_plan(coming: [ModelTurn], notice: Str? = none) -> List<Text> {
+  turn = coming[0]
   var future = turn.after_move
   var rows: List<Text> = [
     "Chalk your slate: arrows or a to e pick, 1 to 9 set, + (or =) and - nudge",
@@ -282,7 +277,9 @@ fn chalk_plan(turn: ModelTurn, coming: [ModelTurn]) -> List<Text> {
     rows.push("{later.traveler.title} {bid(before, later.traveler, taken, turn.mover)}")
   }
 
-  rows + lookout(coming) + ["{future.tiles_changed(turn.before)} of 2 tiles changed."]
+  var status = "{future.tiles_changed(turn.before)} of 2 tiles changed."
+  if notice is some(words) { status.add(" {words}") }
+  rows + lookout(coming) + [status]
 }
 
 test "before a move is made, the screen tells what it would do" (seed: u32) {
@@ -291,9 +288,9 @@ test "before a move is made, the screen tells what it would do" (seed: u32) {
   for at, turn in day.turns {
     if draft_keys(turn) is some(keys) {
       expected = if turn.move is :walk(purse, route) {
-        board(turn.before, day, at) + walk_plan(turn, day.turns[at..], outing_of(purse, route))
+        board(turn.before, day, at) + walk_plan(day.turns[at..], outing_of(purse, route))
       } else {
-        board(turn.after_move, day, at) + chalk_plan(turn, day.turns[at..])
+        board(turn.after_move, day, at) + chalk_plan(day.turns[at..])
       }
 
       expect_rows(rows_of(tester.press(keys)), expected)
@@ -313,31 +310,33 @@ test "a warning that sounds sure is still true when that rival's turn comes" (se
       rival = names[later.mover]
       guesses = ["{rival} may get ", "{rival} has no profitable loop yet."]
       if guesses.any(guess => screen.contains(guess)) { continue }
-      expect screen.contains(warning(later.before, later.mover, turn.mover))
+      expect screen.contains(sure_warning(later.before, later.mover, turn.mover))
     }
 
     tester.app.play(turn.move)
   }
 }
 
-// Nudges a rate of the turn's move, and returns the notice that the screen should add.
-fn nudge(edit turn: ModelTurn, coin: Int, sign: Int) -> Text {
-  line = 5 * turn.mover + coin
-  nudged =
-    turn.after_move.after_nudge(line, sign, turn.before) else return " This rate can go no further."
-  if nudged.tiles_changed(turn.before) > 2 {
-    var others = copy nudged
-    (others.takes[line], others.pays[line]) = (turn.before.takes[line], turn.before.pays[line])
-    return if others.tiles_changed(turn.before) == 1 {
-      " That nudge needs both tiles. Type one instead."
+// The turn as a nudge would have it, or the notice that refuses the nudge.
+type Nudged = moved(ModelTurn) | refused(Text)
+
+fn nudged(turn: ModelTurn, coin: Int, sign: Int) -> Nudged {
+  (line, posted) = (5 * turn.mover + coin, turn.before)
+  after_move = turn.after_move.after_nudge(line, sign, posted)
+    else return :refused("This rate can go no further.")
+  if after_move.tiles_changed(posted) > 2 {
+    var others = copy after_move
+    (others.takes[line], others.pays[line]) = (posted.takes[line], posted.pays[line])
+    return if others.tiles_changed(posted) == 1 {
+      :refused("That nudge needs both tiles. Type one instead.")
     } else {
-      " Put one back before you change another."
+      :refused("Put one back before you change another.")
     }
   }
 
-  (turn.after_move, turn.after) = (nudged, nudged)
-  turn.route = turn.after.visit(turn.traveler)
-  ""
+  var after = after_move
+  route = after.visit(turn.traveler)
+  :moved(ModelTurn { ..turn, after_move, route, after })
 }
 
 test "after each nudge the screen tells what its tiles would do, and Enter posts them" (seed: u32) {
@@ -350,9 +349,13 @@ test "after each nudge the screen tells what its tiles would do, and Enter posts
       for _ in 0..4 {
         if rng.chance(0.4) { coin = rng.below(5) }
         (key, sign) = [("+", 1), ("=", 1), ("-", -1), ("-", -1)][rng.below(4)]
-        notice = nudge(edit coming[0], coin, sign)
-        var expected = board(coming[0].after_move, day, at) + chalk_plan(coming[0], coming)
-        expected[expected.size - 1] += notice
+        var notice: Text? = none
+        match nudged(coming[0], coin, sign) {
+          :moved(new_turn) => coming[0] = new_turn
+          :refused(reason) => notice = reason
+        }
+
+        expected = board(coming[0].after_move, day, at) + chalk_plan(coming, notice)
         expect_rows(rows_of(tester.press("{letters[coin]}{key}")), expected)
       }
 
