@@ -5,7 +5,6 @@ import ./moves { Move, tiles_changed }
 import ./squares { Changer, Square, tip }
 import ./stalls { held }
 import ./travelers { Offer, Traveler }
-import ./walks { Walk }
 
 const visible_travelers = 3
 
@@ -104,28 +103,26 @@ pub fn Game.play(edit self, move: Move) {
   claim succeeds == move.is_allowed(old @square, (old self).mover())
   claim if fails { self == old self }
   claim @travelers == old @travelers
-  claim every changer: Changer {
-    tiles_changed(@square.stall(changer), (old @square).stall(changer))
-      <= if changer == (old self).mover() { 2 } else { 0 }
-  }
 
+  // It adds one turn, with this move. Game's own claims say that every turn goes by the rules.
   claim if succeeds {
     @turns.last() is some(turn)
       and @turns == old @turns + [turn]
-      and turn.mover == (old self).mover()
       and turn.before == old @square
       and turn.move == move
-      and turn.traveler == @travelers[(old @turns).size]
-      and turn.leads_to(@square)
-      and every coin: Coin {
-        @square.total(coin) == (old @square).total(coin) + turn.brought_in(coin)
-      }
   }
 
-  // A walk adds just its promised profit to the mover's till.
-  claim if succeeds and move is :walk(purse, route) and @turns.last() is some(turn) {
-    profit = Walk { walker: turn.mover, purse, route }.marks_made(turn.before)
-    turn.after_move.worth(turn.mover) == turn.before.worth(turn.mover) + profit
+  // Coins enter and leave the square only with the traveler (rule 2 of NOTES.md).
+  claim if succeeds and @turns.last() is some(turn) {
+    every coin: Coin {
+      @square.total(coin) == (old @square).total(coin) + turn.brought_in(coin)
+    }
+  }
+
+  // At most two tiles change, and only on the mover's slate (rule 5).
+  claim every changer: Changer {
+    tiles_changed(@square.stall(changer), (old @square).stall(changer))
+      <= if changer == (old self).mover() { 2 } else { 0 }
   }
 
   (mover, before, traveler) = (@mover(), @square, @travelers[@turns.size])

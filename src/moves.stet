@@ -107,13 +107,17 @@ pub spec fn Move.leaves(self, before: Square, mover: Changer, after: Square) -> 
 pub fn Move.make(self, edit square: Square, mover: Changer) {
   claim succeeds == @is_allowed(old square, mover)
   claim if fails { square == old square } else { @leaves(old square, mover, square) }
+
+  // No coin appears or vanishes (rule 2 of NOTES.md).
   claim every coin: Coin { square.total(coin) == (old square).total(coin) }
+
+  // At most two tiles change, and only on the mover's slate (rule 5).
   claim tiles_changed(square.stall(mover), (old square).stall(mover)) <= 2
   claim every rival: Changer {
     rival == mover or square.stall(rival).slate == (old square).stall(rival).slate
   }
 
-  // A move changes tiles or tills, and never both.
+  // A move changes tiles or tills, and never both (rule 5).
   claim same_slates(square, old square) or every changer: Changer {
     square.stall(changer).till == (old square).stall(changer).till
   }

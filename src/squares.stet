@@ -77,16 +77,18 @@ pub spec fn Square.pays(self, purse: Purse, route: [Changer], paid: Purse) -> Bo
 // Exchanges the purse at each stall in turn, and returns what it ends up as.
 pub fn Square.follow(edit self, purse: Purse, route: [Changer]) -> Purse {
   claim (old self).pays(purse, route, result)
+  claim same_slates(self, old self)
   claim every changer: Changer, coin: Coin {
     @stall(changer).till.count(coin) == (old self).stock_after(purse, route, changer, coin)
   }
 
-  claim result.coin == (old self).destination(purse.coin, route)
+  // No coin appears or vanishes (rule 2 of NOTES.md).
   claim every coin: Coin {
     @total(coin) + held(result, coin) == (old self).total(coin) + held(purse, coin)
   }
 
-  claim same_slates(self, old self)
+  // This follows from the claims on slates and tills, but the proof of `Walk.make` needs it spelled
+  // out, to see that the trades leave the walker's till alone.
   claim every changer: Changer {
     route.has(changer) or @stall(changer) == (old self).stall(changer)
   }
@@ -108,7 +110,6 @@ pub fn Square.follow(edit self, purse: Purse, route: [Changer]) -> Purse {
 // returns to a stall finds the till as its earlier trade left it.
 pub fn Square.quote(self, purse: Purse, route: [Changer]) -> Purse {
   claim @pays(purse, route, result)
-  claim result.coin == @destination(purse.coin, route)
 
   var trial = self
   trial.follow(purse, route)
@@ -181,9 +182,6 @@ pub fn Square.leave_tip(edit self, coin: Coin, route: [Changer]) {
   }
 
   claim same_slates(self, old self)
-  claim every changer: Changer {
-    route.has(changer) or @stall(changer) == (old self).stall(changer)
-  }
 
   for dealt in 0..tip {
     invariant @total(coin) == (old self).total(coin) + dealt

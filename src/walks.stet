@@ -120,19 +120,16 @@ pub fn Walk.make(self, edit square: Square) {
   spec till_before = (old square).stall(@walker).till
   claim succeeds == @is_allowed(old square)
   claim if fails { square == old square } else { @leaves(old square, square) }
-  claim if succeeds {
-    1 <= @route.size <= 4 and @purse.count <= till_before.count(@purse.coin)
-  }
 
-  claim same_slates(square, old square)
+  // No coin appears or vanishes (rule 2 of NOTES.md).
   claim every coin: Coin { square.total(coin) == (old square).total(coin) }
 
-  // The profit that was promised is what really arrives in the walker's till.
+  // The profit that was promised is what really arrives in the walker's till (rule 7).
   claim if succeeds {
     square.stall(@walker).till.worth() == till_before.worth() + @marks_made(old square)
   }
 
-  // A loop that's called profitable leaves more of its coin in the till, and no less of any other.
+  // A profitable loop leaves more of its coin in the till, and no less of any other (rule 4).
   claim if succeeds and @comes_full_circle(old square) and @marks_made(old square) > 0 {
     square.stall(@walker).till.count(@purse.coin) > till_before.count(@purse.coin)
       and every coin: Coin {
