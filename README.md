@@ -1,86 +1,60 @@
 # Chalk Rates in the Square
 
-A market game for the terminal. Three money changers deal in five coins. Post generous rates to attract travelers, but take care that a rival can't join them into a loop and empty your till. One to three people play at one keyboard, and the computer takes the other stalls.
+This is a market game for the terminal. You are one of three money changers, and you want to be the richest when the market closes. Generous exchange rates bring travelers to your stall, and travelers leave tips. But a rival can use the same rates to trade in a circle, and come home richer at your expense. One to three people play at one keyboard, and the computer takes the other stalls.
+
+## Try it
+You need a terminal of 80 by 24 or more. Build the game, and open market day 7:
 
     stet build
-    tmp/main      # a random market day
-    tmp/main 7    # day 7, which is dealt the same way each time
+    tmp/main 7
 
-It needs a terminal of 80 by 24 or more.
+Press `1` to play as Mira, against Otto and Pia. Then type `c85`, which offers 5 Elk coins for every 8 Ant coins. The next traveler, the Drover, would now trade with you, but your lookout sees trouble:
 
-## How to play
-Have the richest till after eight rounds. An Ant is worth 3 marks, a Bee 4, a Cod 5, a Doe 6 and an Elk 7. Each till opens with 30 of each, which makes 750 marks.
+    Drover   8 Ant Mira→ 5 Elk Mira→ 5 Doe  wins
+    Lookout: Otto's loop +21, -40 to Mira. It goes Elk, Bee, Ant, Elk.
 
-This line of a slate pays 7 Bee for every 8 Ant. Its till has 30 Bee left, and it pays out 116% of the worth that it takes in:
+A *loop* is a chain of trades that ends in the coin that it began with. This one would add 21 to Otto's score, and take 40 from yours. Press Enter to post the rate anyway. After a moment, Otto takes another loop that makes him just as much:
+
+    Otto loops 15 Elk Mira→ 15 Doe Mira→ 18 Cod Pia→ 30 Ant Mira→ 18 Elk +21
+
+A numbered day is dealt the same way each time. Leave the number out for a random day.
+
+## How to play a day
+A day has eight rounds, and each changer has one turn in each round. Your score is the worth of the coins in your *till*, counted in *marks*. An Ant is worth 3 marks, a Bee 4, a Cod 5, a Doe 6 and an Elk 7. Each till opens with 30 of each, which makes 750 marks.
+
+Your *slate* has five rates, and each rate is made of two number *tiles*. This rate pays 7 Bee for every 8 Ant. Its till has 30 Bee left, and it pays out 116% of the worth that it takes in:
 
     [8]Ant→[7]Bee  30 116%
 
-A stall takes the whole purse, rounds down, and never pays more than its till holds. On your turn, do one of these:
+Everyone trades with a *purse*, which holds one kind of coin. A stall takes the whole purse, rounds its payment down, and never pays more than its till holds.
 
-| Key | Move | Then |
-|-|-|-|
-| `c` | Change one or two tiles | Choose a tile with the arrows or `a` to `e`, type `1` to `9` or nudge its rate with `+` and `-`, and press Enter. |
-| `w` | Walk a purse through up to four trades at your rivals' stalls | Type the coins in order, as in `aca` for Ant, Cod, Ant, and press Enter. The purse starts at its best size, the arrows change it, and `f` restores it. |
-| `p` | Pass | With two or three people, it asks first: Enter passes, and Escape goes back. With one, it passes at once. |
-
-While you chalk, `+` or `=` nudges the rate under the cursor to the next more generous rate that tiles can make, and `-` to the next stingier. A nudge keeps as many of the posted tiles as it can, so nudging back brings them back. It often changes both of a rate's tiles, and is refused if that would make more than two this turn. If you have a change left, you can still type one tile.
-
-As you chalk, each traveler's best route through your stall is shown. It "wins", "loses a tie" or is "beaten by" some coins, or is "too stingy" if the traveler would move on. If it doesn't win, and a till can't pay what it owes at or after your last trade, the row names the last such till instead, as in "Mira runs dry".
+**On your turn,** make one of these three moves.
+- **Press `c` to change one or two tiles.** Choose a tile with the arrows or `a` to `e`, and type `1` to `9`. You can also nudge its rate to the next more generous one with `+` or `=`, or to the next stingier with `-`, though that often changes both tiles. Press Enter to post them.
+- **Press `w` to walk a purse** from your till through up to four trades at your rivals' stalls. Type the coins in order, as in `aca` for Ant, Cod, Ant, and press Enter. The purse starts at its best size, the arrows change it, and `f` restores it. You tip 6 coins, unless your walk is a loop.
+- **Press `p` to pass.** With two or three people, it waits for you to confirm with Enter.
 
 Backspace undoes, Escape cancels, Space hurries a rival, `?` shows the rules and `q` quits.
 
-After every turn, a traveler takes the best route of up to three trades, and tips 6 coins, shared among those trades. A traveler who would lose over a quarter of their purse's worth moves on instead. Your own walk costs the same tip, unless it's a loop, which ends in the coin that it began with.
+**After every turn,** a traveler takes the best route of up to three trades to the coin that they need. They tip 6 coins, shared among those trades. A traveler who would lose over a quarter of their purse's worth moves on instead.
 
-At closing, the game values each till and shows the most profitable loop that anyone missed.
+**The lookout** warns you, as you plan a move, of the best loop that it would leave each rival. The later rival's warning is only a guess, and says "may get" or "yet", since another turn comes before theirs. When you're choosing a move, press `l` to ask for your own best loop. It opens as a planned walk, which you may walk, change or cancel. Each person has three asks a day, and one is used even if no loop is profitable. An ask costs no coins and no turn, and asking again in the same turn is free.
 
-To see the risk for yourself, deal day 7, press `1`, and type `c85`. The Drover's route switches from Pia's stall to yours, and the lookout warns you. Press Enter to post the rate anyway, and watch Otto walk a loop through it.
-
-## The lookout
-**It warns.** While you chalk, or plan a walk that's allowed, it judges the square as your move and this turn's traveler would leave it. For each rival with a turn left, soonest first, it gives the marks that their best loop makes, and what that would do to your till:
-
-    Lookout: Otto's loop +21, -40 to Mira. It goes Elk, Bee, Ant, Elk.
-
-It names the coins only while you chalk in a one-player game. Both rivals are judged on the same square, but a move and a traveler come before the later one's turn. So that warning is only a guess, and reads "Pia may get +28, -42 to Mira." or "Pia has no profitable loop yet."
-
-**It finds.** When you're choosing a move, press `l` to ask for your own best loop. It opens as a planned walk, which you may walk, change or cancel. Each person has three asks a day, and one is used even if no loop is profitable. Asking again in the same turn is free. An ask costs no coins and no turn, and a loop that you're shown and don't walk still counts as missed.
-
-**It keeps a tally.** On the closing screen, `l` splits each changer's gain five ways: travelers, their own loops, their other walks, rivals' loops and rivals' other walks. It also shows the total, and the asks that each person used. Escape goes back.
+**At closing,** the richest till wins, and tills that tie share the win. The game shows the most profitable loop that anyone missed. Press `l` for a tally that splits each changer's gain among travelers, their own loops, their other walks, rivals' loops and rivals' other walks. Escape goes back.
 
 ## What's proved
-The proofs cover the rules, but not the keys or anything that's drawn. They don't rule out a panic, and they take as given the simple lookups of a stall, a rate and a till's count.
+- **Trades** pay the posted rate rounded down, or all that the till holds if that's less. No turn makes or loses a coin, apart from those that its traveler brings and takes away.
+- **Travelers** come in order and take the route that pays the most. They move on just when every route would lose over a quarter.
+- **A move** changes at most two of your own tiles, or walks a purse for just the profit that was worked out beforehand. It's refused just when it breaks the rules, and then it changes nothing.
+- **While you change tiles,** a nudge goes to the nearest rate in its direction, or is refused for a true reason. Your rate isn't blamed for losing a traveler if a till runs dry at or after your last trade, and a till that's called dry really is.
+- **The lookout** finds the best loop that can be walked, and finds none only if none is profitable. A warning gives each rival's best loop as your turn would leave the square, and exactly what it would do to your till. That's no limit on your loss, since another walk may cost you more. Asks and warnings change no slate, till, traveler or turn.
+- **At closing,** the richest tills win, the missed loop really was missed, and no other missed loop would have made more. Each changer's five figures in the tally add up to their gain.
 
-**Trades and travelers**
-- An exchange pays the posted rate rounded down, or all that the till holds if that's less. A route pays what its exchanges pay one after another, and each finds its till as the earlier ones left it.
-- No turn makes or loses a coin, apart from those that its traveler brings and takes away. A traveler or a walk changes each stall's till by just the trades made there and its share of any tip. A walker's till pays the purse and any tip, and gets what comes home.
-- A traveler takes the route of up to three trades that pays the most. A tie goes to the shortest, and then to the stalls that come first in the order of play. A traveler moves on if every route would lose over a quarter of their purse's worth, and otherwise trades.
-- The routes worked out for the waiting travelers follow the same rules, supposing that everyone passes until they arrive. The route worked out for a traveler through your stall pays the most of any that calls there.
-- Your route wins just when the traveler would call at your stall. Otherwise, if a till holds less than it owes at or after your last trade, the last such till is named and your rate isn't blamed. No other till is named. The choice among "too stingy", "loses a tie" and "beaten by" is only tested.
-
-**Turns and moves**
-- Changers and travelers come in order, and the queue holds the next three travelers, or all that are left. Nothing changes in the square but by a turn's move or its traveler.
-- A pass, or a change of one or two tiles, is always accepted. A pass changes nothing. Posting changes just the chosen tiles, all on the mover's slate, and no till. A typed tile is refused just when it would be a third change. The rest of typing, and undoing, are only tested.
-- With two or three people, asking to pass changes nothing in the game. Confirming and cancelling are only tested.
-- A nudge sets the rate under the cursor to the nearest that tiles can make in its direction, compared exactly, and never moves it the other way. It uses the pair that keeps most of the posted tiles, and then the smallest, and leaves the cursor and the other rates alone. It's refused only if there's no further rate, or if that pair would make more than two changed tiles. Then it's said to need both tiles if just one is changed on the other lines, and you're told to put one back if two are.
-- A walk is accepted if it makes one to four trades at rivals' stalls, the walker's till covers the purse and any tip, and the purse doesn't come back empty. Any other walk is refused, for a reason that's true. A refused walk or nudge changes nothing.
-- A walk changes no tile, and changes your till's worth by just the profit that was worked out beforehand. A profitable loop leaves you more of its coin, and no less of any other. A route's best purse makes the most of any that's allowed.
-
-**The lookout**
-- A loop that the lookout finds can be walked on that turn, for just the marks worked out, and no loop makes more. A tie goes to the shortest, then by the order of play, then by starting coin, and then to the smallest purse. When it finds none, no loop is profitable.
-- A move that's allowed gets one warning for each rival with a turn left, soonest first. It gives that rival's best loop on the square that the move and its traveler leave, and exactly what that loop would do to your till. That's no limit on your loss: another loop, or a walk that isn't a loop, may cost you more.
-- Asks and warnings change no slate, till, traveler or turn.
-- Each changer starts with three asks. A turn's first ask counts as one that the mover has used, or is refused if they have none left. Once one is used, the rest of that turn's are free. Working out how many are left is only tested.
-
-**Closing**
-- The richest tills win.
-- The missed loop is one that its changer could have walked at a profit on that turn, and they walked no loop as good. No other missed loop would have made more, and none on an earlier turn as much.
-- Each changer's five figures in the tally add up to the change in their till's worth since the day opened. Which of the five a mark goes under is only tested.
+The proofs don't cover the keys, or anything that's drawn. They take as given the simple lookups of a stall, a rate and a till's count, and they don't rule out a panic. The program checks as it runs for overflow, a bad index, a move that isn't allowed and a move after closing.
 
 ## What's only tested
-- **What the screen reports.** Random days of 24 turns are played on a separate model of the rules, and compared with the game turn by turn. The screen is compared with the model too, row by row: the slates, the travelers, the news, the preview of a move, the lookout's warnings and answers, the closing screen and the tally. So are the screen after random nudges, and the tiles that Enter then posts. A warning that isn't worded as a guess has to be true on that rival's turn.
-- **The layout.** Rounds with the longest possible numbers check that 80 columns cut nothing off. Every pair of tiles is tried at random widths, to check that a slate keeps its columns.
-- **A shared keyboard,** with random keys: only Enter ends a person's turn, a repeated key never ends two people's, and a cancelled pass changes nothing.
-- **The rest of the interface,** by examples: the keys, the lineups, the rivals' pauses, when a warning names a loop's coins and which they are, that a new day has new asks, and which reason is given when a walk is refused for several. Undoing a trade is also tested on random squares. Of colors and styles, only the cursor, the mover's border and the slates' red warnings are tested.
-- **The deal and the computer's play,** including that a day opens with no profitable loop, and that a rival's move is always allowed.
+- **What the screen says** is compared, row by row, with a separate model of the rules on random days. That includes the choice among "too stingy", "loses a tie" and "beaten by", how many asks are left, and which of the tally's figures a mark goes under.
+- **The layout** is tested with the longest numbers at 80 columns, and the slates at random widths.
+- **The keys** are tested by examples, including typing, undoing, cancelling, and which reason is given when a walk is refused for several. Random keys test that only Enter ends a person's turn at a shared keyboard. Of colors and styles, only the cursor, the mover's border and the slates' red warnings are tested.
+- **The deal and the computer's play** are tested too, including that a day opens with no profitable loop, and that a rival's move is always allowed.
 
-## What's checked at run time
-Overflow and indexes, that the keys and the rivals play only moves that are allowed, and that nobody moves after closing.
+NOTES.md has the finer rules, and AGENTS.md has a map of the code.

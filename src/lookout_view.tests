@@ -23,6 +23,15 @@ test "the warning follows each key while chalking" {
   expect tester.warning_after(backspace) == all_clear
 }
 
+test "README.md's example runs as shown" {
+  var tester = Tester("1")
+  screen = tester.press("c85")
+  expect screen.contains("Drover   8 Ant Mira→ 5 Elk Mira→ 5 Doe  wins")
+  expect screen.contains("Lookout: Otto's loop +21, -40 to Mira. It goes Elk, Bee, Ant, Elk.")
+  expect tester.press("\r ")
+    .contains("Otto loops 15 Elk Mira→ 15 Doe Mira→ 18 Cod Pia→ 30 Ant Mira→ 18 Elk +21")
+}
+
 test "the later rival isn't said to be harmless, since a loop may open before their turn" {
   var tester = Tester("1", 77)
   warning = tester.warning_after("cc++++\r  cb+++\r  cb++\r  cc+++++")
