@@ -1,6 +1,6 @@
 // The tiles that a person is trying out, before they end their turn.
 import ./coins { Coin }
-import ./moves { Change, Changes, Side, Slot, chalked, max_changes, with_rate, with_tile }
+import ./moves { Changes, Side, Slot, chalked, max_changes, with_rate, with_tile }
 import ./nudges { Direction, next_rate, tiles_kept }
 import ./stalls { Stall, Tile }
 
